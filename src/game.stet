@@ -1,0 +1,31 @@
+// The blocs' weights under one rule, packed into words.
+import ./coalitions { Coalition, has_member, max_blocs }
+import ./layout { Layout }
+import ./tallies { Tallies }
+
+pub type Game { pub readonly packed_weights: List<u64>, pub readonly guards: u64, empty_word: u64 }
+  where packed_weights.size <= max_blocs
+
+// Returns none if the tallies don't fit in one word.
+pub fn Game.new(weights: [Tallies], thresholds: Tallies) -> Game? {
+  require weights.size <= max_blocs
+
+  fields = try Layout.fitting(try tallies.total(weights), thresholds)
+  Game {
+    packed_weights: weights.map(weight => fields.pack(weight)),
+    guards: fields.guards(),
+    empty_word: fields.empty_word(thresholds),
+  }
+}
+
+pub fn Game.bloc_count(self) -> Int { @packed_weights.size }
+
+// Adds up a coalition from scratch, for the start of a walk.
+pub fn Game.word_of(self, coalition: Coalition) -> u64 {
+  var word = @empty_word
+  for bloc, weight in @packed_weights {
+    if has_member(coalition, bloc) { word += weight }
+  }
+
+  word
+}
