@@ -1,0 +1,70 @@
+// A slow model, written from the spec's words, and votes to try it on. It uses none of the code's
+// functions: no packing, no Gray code, and no shortcut for counting.
+import random
+import ./tallies { Tallies }
+
+pub data Vote { weights: List<Tallies>, thresholds: Tallies }
+
+// Bit i of members is set if bloc i is in the coalition.
+pub fn Vote.wins(self, members: Int) -> Bool {
+  var seats = 0, regions = 0, committees = 0
+  for bloc, weight in @weights {
+    if (members >> bloc) & 1 == 0 { continue }
+    seats += weight.seats
+    regions += weight.regions
+    committees += weight.committees
+  }
+
+  seats >= @thresholds.seats
+    and regions >= @thresholds.regions
+    and committees >= @thresholds.committees
+}
+
+// Whether each coalition wins.
+pub fn Vote.outcomes(self) -> List<Bool> {
+  List.filled_by(1 << @weights.size, members => @wins(members))
+}
+
+pub fn decisive_count(outcomes: [Bool], bloc: Int) -> Int {
+  var count = 0
+  for members, wins in outcomes {
+    if (members >> bloc) & 1 == 1 and wins and not outcomes[members - (1 << bloc)] { count += 1 }
+  }
+
+  count
+}
+
+// Ten blocs are enough for four of them to walk.
+pub type BlocCount = Int where 0 <= it <= 10
+
+// Small weights make ties and twins common, and large ones fill the word.
+pub table Scale | seats: Int      | regions: Int | committees: Int {
+  tiny          | 2               | 1            | 1
+  small         | 30              | 4            | 3
+  huge          | 100_000_000_000 | 400          | 20
+}
+
+// Each threshold is usually one that some coalition meets exactly, and sometimes one more or 0.
+pub fn random_vote(bloc_count: BlocCount, scale: Scale, seed: u64) -> Vote {
+  var rng = random.new(seed)
+  weights = List.filled_by(bloc_count, _ => Tallies {
+    seats: rng.between(0, scale.seats),
+    regions: rng.between(0, scale.regions),
+    committees: rng.between(0, scale.committees),
+  })
+
+  thresholds = Tallies {
+    seats: random_threshold(edit rng, weights.map(weight => weight.seats)),
+    regions: random_threshold(edit rng, weights.map(weight => weight.regions)),
+    committees: random_threshold(edit rng, weights.map(weight => weight.committees)),
+  }
+
+  Vote { weights, thresholds }
+}
+
+fn random_threshold(edit rng: random.Rng, amounts: [Int]) -> Int {
+  if rng.chance(0.2) { return 0 }
+  var threshold = rng.below(2)
+  for amount in amounts { threshold += amount * rng.below(2) }
+  threshold
+}

@@ -1,0 +1,52 @@
+import ./model { BlocCount, Scale, Vote, decisive_count, random_vote }
+import ./tallies { Tallies }
+
+fn power_of(vote: Vote) -> Power {
+  measure(Game(vote.weights, vote.thresholds) else panic("the test's numbers fit"))
+}
+
+fn by_seats(threshold: Int, seats: [Int]) -> Power {
+  weights = seats.map(count => Tallies(count, 0, 0))
+  power_of(Vote { weights, thresholds: Tallies(threshold, 0, 0) })
+}
+
+test "the counts are the model's" (bloc_count: BlocCount, scale: Scale, seed: u64) {
+  vote = random_vote(bloc_count, scale, seed)
+  outcomes = vote.outcomes()
+  power = power_of(vote)
+  expect power.winning == outcomes.count(wins => wins)
+  expect power.decisive == List.filled_by(bloc_count, bloc => decisive_count(outcomes, bloc))
+}
+
+// With 16 blocs, each part has several steps, and a twin may be a lane bloc or a walking one.
+test "blocs with identical weights get identical counts" (scale: Scale, seed: u64) {
+  half = random_vote(8, scale, seed)
+  decisive = power_of(Vote { ..half, weights: half.weights + half.weights }).decisive
+  expect decisive[..8] == decisive[8..]
+}
+
+test "Luxembourg had no power in the Council of Ministers of 1958" {
+  expect by_seats(12, [4, 4, 4, 2, 2, 1]) == Power { winning: 14, decisive: [10, 10, 10, 6, 6, 0] }
+}
+
+test "the Security Council needs nine votes and all five permanent members" {
+  weights = List.filled(5, Tallies(1, 0, 1)) + List.filled(10, Tallies(1, 0, 0))
+  power = power_of(Vote { weights, thresholds: Tallies(9, 0, 5) })
+  expect power == Power { winning: 848, decisive: List.filled(5, 848) + List.filled(10, 84) }
+}
+
+test "a bloc that changes just one outcome is counted" {
+  expect by_seats(16, List.filled(16, 1)) == Power { winning: 1, decisive: List.filled(16, 1) }
+}
+
+test "nobody is decisive if every coalition wins, or none does" {
+  expect by_seats(0, [1, 2, 3]) == Power { winning: 8, decisive: [0, 0, 0] }
+  expect by_seats(7, [1, 2, 3]) == Power { winning: 0, decisive: [0, 0, 0] }
+}
+
+test "totals that don't fit in one word are refused" {
+  none_needed = Tallies(0, 0, 0)
+  expect Game(List.filled(30, Tallies((1 << 61) - 1, 0, 0)), none_needed) is none
+  expect Game(List.filled(2, Tallies(1 << 19, 1 << 19, 1 << 19)), none_needed) is none
+  expect by_seats(1 << 60, [1 << 60, (1 << 60) - 1]).decisive == [2, 0]
+}
