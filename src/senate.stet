@@ -1,0 +1,96 @@
+// Reads a senate's blocs and rules. Each line gives seats, regions and committees:
+//
+//     # A comment
+//     bloc Hill Farmers: 30 2 1
+//     rule current: 51 0 0
+import unicode
+import ./coalitions { max_blocs }
+import ./game { Game }
+import ./tallies { Amount, Tallies }
+
+const byte_order_mark = "\u{feff}"
+
+pub data Rule { name: Text, thresholds: Tallies, game: Game }
+
+// The names and weights are in the order of the blocs' lines.
+pub type Senate {
+  pub readonly names: List<Text>,
+  pub readonly weights: List<Tallies>,
+  pub readonly rules: List<Rule>,
+}
+
+pub table Problem | message: Str {
+  not_utf8        | "this isn't UTF-8 text"
+  unknown_line    | "expected `bloc NAME: SEATS REGIONS COMMITTEES`, or the same with `rule`"
+  no_name         | "expected a name before the colon"
+  unprintable     | "a name can't have a tab or another control character"
+  repeated_name   | "that name is already taken"
+  bad_numbers     | "expected three whole numbers, 0 or more: seats, regions and committees"
+  huge_number     | "that number is too large for one 64-bit word"
+  too_many_blocs  | "a senate can have at most 30 blocs"
+  too_wide        | "the three tallies need more than one 64-bit word, so count in larger units"
+  no_blocs        | "there are no blocs, so add a line such as `bloc Farmers: 30 2 1`"
+  no_rules        | "there is no rule, so add a line such as `rule current: 51 0 0`"
+}
+
+// The line number is none if the problem is something that's missing from the whole input.
+pub data Refusal { problem: Problem, line_number: Int? }
+
+type Kind = bloc | rule
+type Entry { kind: Kind, name: Text, tallies: Tallies, line_number: Int }
+
+pub fn parse(input: [u8]) -> Senate {
+  var blocs = List<Entry>(), rules = List<Entry>(), taken = Set<(Kind, Text)>(), line_number = 0
+  for line in (input.strip_prefix(byte_order_mark) else input).split('\n') {
+    line_number += 1
+    parsed = parse_line(line, line_number) catch problem { fail Refusal { problem, line_number } }
+    entry = parsed else continue
+    if not taken.add((entry.kind, unicode.name_key(entry.name))) {
+      fail Refusal { problem: :repeated_name, line_number }
+    }
+
+    match entry.kind {
+      :bloc if blocs.size == max_blocs => fail Refusal { problem: :too_many_blocs, line_number }
+      :bloc => blocs.push(entry)
+      :rule => rules.push(entry)
+    }
+  }
+
+  if blocs.is_empty() { fail Refusal { problem: :no_blocs, line_number: none } }
+  if rules.is_empty() { fail Refusal { problem: :no_rules, line_number: none } }
+  weights = blocs.map(bloc => bloc.tallies)
+  Senate {
+    names: blocs.map(bloc => bloc.name),
+    weights,
+    rules: rules.map(rule => packed_rule(rule, weights)),
+  }
+}
+
+fn packed_rule(entry: Entry, weights: [Tallies]) -> Rule {
+  packed = Game(weights, entry.tallies)
+    else fail Refusal { problem: :too_wide, line_number: entry.line_number }
+  Rule { name: entry.name, thresholds: entry.tallies, game: packed }
+}
+
+// Returns none for a blank line or a comment.
+fn parse_line(bytes: [u8], line_number: Int) -> Entry? {
+  line = unicode.trim(bytes.utf8() else fail Problem.not_utf8)
+  if line.is_empty() or line.starts_with("#") { return none }
+
+  (heading, some(numbers)) = line.cut_last(':') else fail Problem.unknown_line
+  keyword = heading.words().first() else fail Problem.unknown_line
+  kind = Kind.from_name(keyword) else fail Problem.unknown_line
+  name = unicode.trim(heading.trim_prefix(keyword))
+  if name.is_empty() { fail Problem.no_name }
+  if name.char_list().any(char => char.is_unsafe_to_print()) { fail Problem.unprintable }
+
+  [seats, regions, committees] =
+    numbers.words().map(word => parse_amount(word)) else fail Problem.bad_numbers
+  Entry { kind, name, tallies: Tallies { seats, regions, committees }, line_number }
+}
+
+fn parse_amount(word: Str) -> Amount {
+  if not word.bytes.all(byte => byte.is_digit()) { fail Problem.bad_numbers }
+  number = word.parse_digits(10) else fail Problem.huge_number
+  Amount.of(number) else fail Problem.huge_number
+}

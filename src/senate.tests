@@ -1,0 +1,50 @@
+fn bloc_lines(count: Size) -> Text { List.filled_by(count, i => "bloc B{i}: 1 1 1\n").join("") }
+
+test "blocs and rules may come in any order, among comments and blank lines" {
+  senate = parse(
+    "\u{feff}# note: 1\r\nrule Act 5: 3 0 1\r\n\r\n  bloc\tHill Farmers :30\t2  1 \nbloc Ré: Union: 0 007 0"
+  )
+  expect senate.names == ["Hill Farmers", "Ré: Union"]
+  expect senate.weights == [Tallies(30, 2, 1), Tallies(0, 7, 0)]
+  expect senate.rules.map(rule => (rule.name, rule.thresholds)) == [("Act 5", Tallies(3, 0, 1))]
+}
+
+test "a bad line is refused, with its number" {
+  cases: List<(Text, Problem)> = [
+    ("bloc B 1 2 3", :unknown_line),
+    ("party B: 1 2 3", :unknown_line),
+    (": 1 2 3", :unknown_line),
+    ("bloc : 1 2 3", :no_name),
+    ("bloc B\u{1b}[2J: 1 2 3", :unprintable),
+    ("bloc a: 1 2 3", :repeated_name),
+    ("rule A: 1 2 3", :repeated_name),
+    ("bloc B: 1 2", :bad_numbers),
+    ("bloc B: 1 2 3 4", :bad_numbers),
+    ("bloc B: -1 2 3", :bad_numbers),
+    ("bloc B: 1.5 2 3", :bad_numbers),
+    ("bloc B: {1 << 61} 0 0", :huge_number),
+    ("bloc B: 99999999999999999999 0 0", :huge_number),
+    ("rule B: {1 << 59} 1 1", :too_wide),
+  ]
+
+  for (line, problem) in cases {
+    input = "bloc A: 1 1 1\nrule A: 1 1 1\n{line}\n"
+    expect parse(input) fails Refusal { problem, line_number: 3 }
+  }
+
+  expect parse([0xff]) fails Refusal { problem: :not_utf8, line_number: 1 }
+}
+
+test "there are 1 to 30 blocs, and at least one rule" {
+  rule = "rule R: 1 1 1\n"
+  expect parse(rule + bloc_lines(30)).names.size == 30
+  expect parse(rule + bloc_lines(31)) fails Refusal { problem: :too_many_blocs, line_number: 32 }
+  expect parse(rule) fails Refusal { problem: :no_blocs, line_number: none }
+  expect parse(bloc_lines(2)) fails Refusal { problem: :no_rules, line_number: none }
+}
+
+test "damaged input is read or refused, and never panics" (position: u8, inserted: List<u8>) {
+  valid = "# x\nbloc Ré: 30 2 1\nbloc B: 1 0 9\nrule R: 3 1 1\n".bytes
+  at = Int(position) % valid.size
+  _ = parse(concat([valid[..at], inserted, valid[at + 1..]])) catch _ { return }
+}
