@@ -1,0 +1,53 @@
+// The text that the command prints.
+import unicode
+import ./percent
+import ./power { Power }
+import ./senate { Rule, Senate }
+import ./tallies { Tallies }
+
+pub fn rule_summary(senate: Senate, rule: Rule, power: Power) -> Text {
+  coalition_count = 1 << senate.names.size
+  """
+    Rule "{rule.name}" needs {in_words(rule.thresholds)}.
+    Winning coalitions: {power.winning.with_commas()} of {coalition_count.with_commas()}
+
+    {power_table(senate, power)}
+    """
+}
+
+fn in_words(tallies: Tallies) -> Text {
+  seats = counted(tallies.seats, "seat")
+  "{seats}, {counted(tallies.regions, "region")} and {counted(tallies.committees, "committee")}"
+}
+
+fn counted(count: Int, noun: Str) -> Text {
+  "{count.with_commas()} {noun}{if count == 1 { "" } else { "s" }}"
+}
+
+fn power_table(senate: Senate, power: Power) -> Text {
+  coalitions_with_a_bloc = 1 << (senate.names.size - 1)
+  var rows: List<List<Text>> = [
+    ["Bloc", "Seats", "Regions", "Committees", "Decisive", "How often", "Power"],
+  ]
+
+  for bloc, name in senate.names {
+    weight = senate.weights[bloc]
+    rows.push([
+      name,
+      weight.seats.with_commas(),
+      weight.regions.with_commas(),
+      weight.committees.with_commas(),
+      power.decisive[bloc].with_commas(),
+      percent.text(power.decisive[bloc], coalitions_with_a_bloc),
+      share_text(power, bloc),
+    ])
+  }
+
+  unicode.format_table(rows, [:left, :right, :right, :right, :right, :right, :right])
+}
+
+// A bloc's share of all the blocs' decisive coalitions, which is its Banzhaf index.
+fn share_text(power: Power, bloc: Int) -> Text {
+  count = power.decisive[bloc]
+  if count == 0 { "powerless" } else { percent.text(count, power.decisive.sum()) }
+}
