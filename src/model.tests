@@ -34,6 +34,20 @@ pub fn decisive_count(outcomes: [Bool], bloc: Int) -> Int {
   count
 }
 
+// Returns the smallest first, and those of one size in dictionary order.
+pub fn minimal_coalitions(outcomes: [Bool], bloc_count: Size) -> List<Int> {
+  var found = List<(Int, List<Int>, Int)>()
+  for members, wins in outcomes {
+    if not wins { continue }
+    blocs = List.filled_by(bloc_count, bloc => bloc).filter(bloc => (members >> bloc) & 1 == 1)
+    if blocs.all(bloc => not outcomes[members - (1 << bloc)]) {
+      found.push((blocs.size, blocs, members))
+    }
+  }
+
+  found.sorted().map(entry => entry.2)
+}
+
 // Ten blocs are enough for four of them to walk.
 pub type BlocCount = Int where 0 <= it <= 10
 

@@ -21,13 +21,7 @@ pub data Power {
 type Wins { total: u32 = 0, with_bloc: [u32; 32] = [0; 32] }
 
 pub fn measure(game: Game) -> Power {
-  steps = walk.step_count(game)
-  part_count = min(steps, max_parts)
-  part_size = steps / part_count
-  parts = parallel.filled_by(part_count, part => {
-    count_wins(game, u32(part * part_size), u32((part + 1) * part_size))
-  })
-
+  parts = parallel.map(walk.split(game, max_parts), steps => count_wins(game, steps))
   winning = parts.sum(part => Int(part.total))
   decisive = List.filled_by(game.bloc_count(), bloc => {
     wins_with = parts.sum(part => Int(part.with_bloc[bloc]))
@@ -38,10 +32,10 @@ pub fn measure(game: Game) -> Power {
   Power { winning, decisive }
 }
 
-simd fn count_wins(game: Game, first: u32, end: u32) -> Wins {
+simd fn count_wins(game: Game, steps: walk.Steps) -> Wins {
   // The lane blocs are counted apart, so that the other counts can stay in vector registers.
   var wins = Wins {}, with_lane_bloc = [0; lane_blocs]
-  walk.each_step(game, first, end, now => {
+  walk.each_step(game, steps, now => {
     winners = now.winners(game)
     count = u32(winners.count_ones())
     wins.total += count

@@ -4,7 +4,7 @@
 // in k. The rest are the walking blocs. At each step one of them joins or leaves in every lane, so
 // each new coalition costs one addition and one mask.
 import masks
-import ./coalitions { Coalition, changed_bit, gray_code, has_member }
+import ./coalitions { Bloc, Coalition, changed_bit, gray_code, has_member }
 import ./game { Game }
 import ./layout { is_winning }
 
@@ -32,17 +32,25 @@ pub type Walk {
   lanes_in_use: Lanes,
 }
 
-pub fn step_count(game: Game) -> Int { 1 << max(game.bloc_count() - lane_blocs, 0) }
+// The steps from first up to end.
+pub data Steps { first: u32, end: u32 } where first < end
 
-// Calls visit once for each step from first up to end.
-pub inline fn each_step(game: Game, first: u32, end: u32, visit: fn(Walk)) {
-  require first < end <= step_count(game)
+// Divides all of a game's steps into equal parts, which can be walked on different cores.
+pub fn split(game: Game, max_parts: Int) -> List<Steps> {
+  require max_parts.is_power_of_two()
 
-  var walk = Walk.at(game, first), step = first
+  step_count = 1 << max(game.bloc_count() - lane_blocs, 0)
+  part_count = min(step_count, max_parts)
+  size = step_count / part_count
+  List.filled_by(part_count, part => Steps { first: u32(part * size), end: u32((part + 1) * size) })
+}
+
+pub inline fn each_step(game: Game, steps: Steps, visit: fn(Walk)) {
+  var walk = Walk.at(game, steps.first), step = steps.first
   loop {
     visit(walk)
     step += 1
-    if step == end { break }
+    if step == steps.end { break }
     walk.advance_to(game, step)
   }
 }
@@ -50,6 +58,15 @@ pub inline fn each_step(game: Game, first: u32, end: u32, visit: fn(Walk)) {
 pub inline fn Walk.winners(self, game: Game) -> Lanes {
   guards = game.guards
   masks.bitmask_x64(lane => is_winning(@words[lane], guards)) & @lanes_in_use
+}
+
+// Returns the lanes that would win if one of the walking members left.
+pub inline fn Walk.winners_without(self, game: Game, bloc: Bloc) -> Lanes {
+  require has_member(@members, bloc)
+
+  guards = game.guards
+  weight = game.packed_weights[bloc]
+  masks.bitmask_x64(lane => is_winning(@words[lane] -% weight, guards))
 }
 
 fn Walk.at(game: Game, step: u32) -> Walk {

@@ -10,14 +10,16 @@ test "every coalition is visited once, with the right tallies" {
   bloc_count = each(0..=10)
   game = game_of(bloc_count)
   var visited = List<Coalition>()
-  each_step(game, 0, u32(step_count(game)), walk => {
-    for lane in 0..lane_count {
-      if (walk.lanes_in_use >> lane) & 1 == 0 { continue }
-      coalition = walk.members | u32(lane)
-      expect walk.words[lane] == game.word_of(coalition)
-      visited.push(coalition)
-    }
-  })
+  for steps in split(game, each(1, 4)) {
+    each_step(game, steps, walk => {
+      for lane in 0..lane_count {
+        if (walk.lanes_in_use >> lane) & 1 == 0 { continue }
+        coalition = walk.members | u32(lane)
+        expect walk.words[lane] == game.word_of(coalition)
+        visited.push(coalition)
+      }
+    })
+  }
 
   expect visited.sorted() == List.filled_by(1 << bloc_count, i => u32(i))
 }
@@ -26,7 +28,7 @@ test "a walk can start anywhere, and changes one bloc at a time" {
   game = game_of(30)
   middle = u32(1) << 23
   var visited = List<Coalition>()
-  each_step(game, middle - 5, middle + 5, walk => {
+  each_step(game, Steps { first: middle - 5, end: middle + 5 }, walk => {
     expect walk.words[63] == game.word_of(walk.members | 63)
     visited.push(walk.members)
   })

@@ -1,0 +1,34 @@
+import ./model { BlocCount, Scale, Vote, minimal_coalitions, random_vote }
+import ./tallies { Tallies }
+
+fn minimal_of(vote: Vote, list_size: Size) -> Minimal {
+  find(Game(vote.weights, vote.thresholds) else panic("the test's numbers fit"), list_size)
+}
+
+fn expect_the_models(vote: Vote, list_size: Size) {
+  expected = minimal_coalitions(vote.outcomes(), vote.weights.size)
+  found = minimal_of(vote, list_size)
+  expect found.count == expected.size
+  expect found.smallest.map(coalition => Int(coalition)) == expected.first_items(list_size)
+}
+
+test "they are the model's" (bloc_count: BlocCount, scale: Scale, seed: u64, list_size: u8) {
+  expect_the_models(random_vote(bloc_count, scale, seed), list_size)
+}
+
+test "they are the model's when each part has several steps" {
+  scale = each(Scale.tiny, Scale.small)
+  first = random_vote(7, scale, u64(each(0..3)))
+  expect_the_models(
+    Vote { ..first, weights: first.weights + random_vote(6, scale, 9).weights },
+    9999,
+  )
+}
+
+test "the empty coalition is the only one if nothing is needed, and there's none if too much is" {
+  weights = List.filled(8, Tallies(1, 1, 1))
+  expect minimal_of(Vote { weights, thresholds: Tallies(0, 0, 0) }, 5)
+    == Minimal { count: 1, smallest: [0] }
+  expect minimal_of(Vote { weights, thresholds: Tallies(0, 9, 0) }, 5)
+    == Minimal { count: 0, smallest: [] }
+}
