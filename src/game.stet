@@ -1,15 +1,17 @@
-// The blocs' weights under one rule, packed into words.
+// The blocs' weights under one rule, both as plain numbers and packed into words.
 import ./coalitions { Coalition, has_member, max_blocs }
 import ./layout { Layout }
 import ./tallies { Tallies }
 
 pub type Game {
+  pub readonly weights: List<Tallies>,
+  pub readonly thresholds: Tallies,
   pub readonly packed_weights: List<u64>,
   pub readonly guards: u64,
   empty_word: u64,
   // For each bloc, those that have at least as much of all three tallies, including itself.
   pub readonly at_least_as_strong: List<Coalition>,
-} where packed_weights.size <= max_blocs
+} where weights.size <= max_blocs
 
 // Returns none if the tallies don't fit in one word.
 pub fn Game.new(weights: [Tallies], thresholds: Tallies) -> Game? {
@@ -17,6 +19,8 @@ pub fn Game.new(weights: [Tallies], thresholds: Tallies) -> Game? {
 
   fields = try Layout.fitting(try tallies.total(weights), thresholds)
   Game {
+    weights,
+    thresholds,
     packed_weights: weights.map(weight => fields.pack(weight)),
     guards: fields.guards(),
     empty_word: fields.empty_word(thresholds),
@@ -33,7 +37,7 @@ fn blocs_covering(weights: [Tallies], least: Tallies) -> Coalition {
   blocs
 }
 
-pub fn Game.bloc_count(self) -> Int { @packed_weights.size }
+pub fn Game.bloc_count(self) -> Int { @weights.size }
 
 // Adds up a coalition from scratch, for the start of a walk.
 pub fn Game.word_of(self, coalition: Coalition) -> u64 {

@@ -1,6 +1,7 @@
 // Finds the minimal winning coalitions: those that win, and lose when any one member leaves.
 import masks
 import parallel
+import ./audit { is_minimal_winning, wins_with_nobody_to_spare }
 import ./coalitions { Coalition }
 import ./game { Game }
 import ./shortlist { Shortlist }
@@ -18,6 +19,10 @@ pub data Minimal {
 type Found { count: Size, shortlist: Shortlist }
 
 pub fn find(game: Game, list_size: Size) -> Minimal {
+  claim every coalition in result.smallest {
+    wins_with_nobody_to_spare(game.weights, game.thresholds, coalition)
+  }
+
   parts = walk.split(game, max_parts)
   found = parallel.fold(
     parts.size,
@@ -30,7 +35,14 @@ pub fn find(game: Game, list_size: Size) -> Minimal {
     },
   )
 
-  Minimal { count: found.count, smallest: found.shortlist.into_list() }
+  smallest = found.shortlist.into_list()
+  for coalition in smallest {
+    if not is_minimal_winning(game.weights, game.thresholds, coalition) {
+      panic("the walk found a coalition that isn't a minimal winning one")
+    }
+  }
+
+  Minimal { count: found.count, smallest }
 }
 
 simd fn search(game: Game, steps: walk.Steps, edit found: Found) {

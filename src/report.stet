@@ -8,10 +8,10 @@ import ./tallies { Tallies }
 pub fn rule_summary(senate: Senate, rule: Rule, power: Power) -> Text {
   coalition_count = 1 << senate.names.size
   """
-    Rule "{rule.name}" needs {in_words(rule.thresholds)}.
+    Rule "{rule.name}" needs {in_words(rule.game.thresholds)}.
     Winning coalitions: {power.winning.with_commas()} of {coalition_count.with_commas()}
 
-    {power_table(senate, power)}
+    {power_table(senate, rule, power)}
     """
 }
 
@@ -24,14 +24,14 @@ fn counted(count: Int, noun: Str) -> Text {
   "{count.with_commas()} {noun}{if count == 1 { "" } else { "s" }}"
 }
 
-fn power_table(senate: Senate, power: Power) -> Text {
+fn power_table(senate: Senate, rule: Rule, power: Power) -> Text {
   coalitions_with_a_bloc = 1 << (senate.names.size - 1)
   var rows: List<List<Text>> = [
     ["Bloc", "Seats", "Regions", "Committees", "Decisive", "How often", "Power"],
   ]
 
   for bloc, name in senate.names {
-    weight = senate.weights[bloc]
+    weight = rule.game.weights[bloc]
     rows.push([
       name,
       weight.seats.with_commas(),

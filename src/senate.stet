@@ -10,14 +10,10 @@ import ./tallies { Amount, Tallies }
 
 const byte_order_mark = "\u{feff}"
 
-pub data Rule { name: Text, thresholds: Tallies, game: Game }
+pub data Rule { name: Text, game: Game }
 
-// The names and weights are in the order of the blocs' lines.
-pub type Senate {
-  pub readonly names: List<Text>,
-  pub readonly weights: List<Tallies>,
-  pub readonly rules: List<Rule>,
-}
+// The blocs' names are in the order of their lines.
+pub type Senate { pub readonly names: List<Text>, pub readonly rules: List<Rule> }
 
 pub table Problem | message: Str {
   not_utf8        | "this isn't UTF-8 text"
@@ -61,7 +57,6 @@ pub fn parse(input: [u8]) -> Senate {
   weights = blocs.map(bloc => bloc.tallies)
   Senate {
     names: blocs.map(bloc => bloc.name),
-    weights,
     rules: rules.map(rule => packed_rule(rule, weights)),
   }
 }
@@ -69,7 +64,7 @@ pub fn parse(input: [u8]) -> Senate {
 fn packed_rule(entry: Entry, weights: [Tallies]) -> Rule {
   packed = Game(weights, entry.tallies)
     else fail Refusal { problem: :too_wide, line_number: entry.line_number }
-  Rule { name: entry.name, thresholds: entry.tallies, game: packed }
+  Rule { name: entry.name, game: packed }
 }
 
 // Returns none for a blank line or a comment.
