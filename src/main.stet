@@ -1,9 +1,10 @@
-// decide [FILE]
+// decide [--list N] [FILE]
 //
 // Reads a senate from the named file or standard input, and reports each bloc's power.
 import cli
 import io
 import system
+import ./minimal
 import ./power
 import ./report
 import ./senate { Senate }
@@ -15,14 +16,19 @@ import ./senate { Senate }
 //     rule current: 51 0 0
 data Options {
   file: cli.FileOrDash?,  // the senate, or standard input if it's left out
+  list: Size = 10,        // list up to N minimal winning coalitions for each rule
 }
 
-Options is cli.Cli { file as "FILE" }
+Options is cli.Cli { file as "FILE", list as "-l --list N" }
 
-fn print_report(parsed: Senate, add: fn([u8]) fails io.Error) {
+fn print_report(parsed: Senate, list_size: Size, add: fn([u8]) fails io.Error) {
   for index, rule in parsed.rules {
     if index > 0 { add("\n") }
     add(report.rule_summary(parsed, rule, power.measure(rule.game)))
+
+    found = minimal.find(rule.game, list_size)
+    add("\n{report.minimal_heading(found)}")
+    for coalition in found.smallest { add(report.coalition_line(parsed, coalition)) }
   }
 }
 
@@ -41,7 +47,7 @@ fn main() -> u8 {
     return report_error(1, "{place}{refusal.problem.message}")
   }
 
-  io.with_stdout(add => print_report(parsed, add)) catch e {
+  io.with_stdout(add => print_report(parsed, options.list, add)) catch e {
     return report_error(101, "the output is incomplete: {e}")
   }
 

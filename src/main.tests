@@ -1,6 +1,6 @@
 // These tests run the real main on a simulated machine.
 import server/scenarios { CommandResult, run_command, start_command }
-import ./model { BlocCount, Scale, Vote, decisive_count, random_vote }
+import ./model { BlocCount, Scale, Vote, decisive_count, minimal_coalitions, random_vote }
 
 const council = """
   bloc North: 4 1 0
@@ -20,6 +20,11 @@ const council_report = """
   Isles      1        1           1         4     50.00%     33.33%
   Moor       0        0           0         0      0.00%  powerless
 
+  Minimal winning coalitions: 3
+    North + South
+    North + Isles
+    South + Isles
+
   """
 
 fn with_tool(scene: fn()) {
@@ -36,6 +41,15 @@ fn as_input(vote: Vote) -> Text {
   input
 }
 
+fn as_line(members: Int) -> Text {
+  blocs = List.filled_by(30, bloc => bloc).filter(bloc => (members >> bloc) & 1 == 1)
+  if blocs.is_empty() {
+    "  (no blocs at all)"
+  } else {
+    "  " + blocs.map(bloc => "B{bloc}").join(" + ")
+  }
+}
+
 test "the senate comes from a file or standard input" with scenarios {
   with_tool(() => {
     expect run_command("council") == CommandResult { stdout: council_report }
@@ -43,7 +57,17 @@ test "the senate comes from a file or standard input" with scenarios {
   })
 }
 
-test "the printed counts and verdicts are the model's" (
+test "--list says how many coalitions to list" with scenarios {
+  with_tool(() => {
+    expect run_command("council --list 0").stdout.ends_with("coalitions: 3\n")
+    expect run_command("council -l 2").stdout
+      .ends_with("coalitions: 3 (the first 2, smallest first)\n  North + South\n  North + Isles\n")
+    expect run_command("council --list {1 << 56}").stdout == council_report
+    expect run_command("council --list -1").exit_code == 2
+  })
+}
+
+test "the printed counts, verdicts and coalitions are the model's" (
   bloc_count: BlocCount,
   scale: Scale,
   seed: u64,
@@ -61,6 +85,10 @@ test "the printed counts and verdicts are the model's" (
       expect cells[0] == "B{bloc}" and cells[4] == "{decisive_count(outcomes, bloc)}"
       expect (cells[6] == "powerless") == not changes_an_outcome
     }
+
+    expected = minimal_coalitions(outcomes, bloc_count).map(members => as_line(members))
+    expect lines[5 + bloc_count].words().get(3) == "{expected.size}"
+    expect lines[6 + bloc_count..] == expected.first_items(10)
   })
 }
 

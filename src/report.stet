@@ -1,5 +1,7 @@
 // The text that the command prints.
 import unicode
+import ./coalitions { Coalition, has_member }
+import ./minimal { Minimal }
 import ./percent
 import ./power { Power }
 import ./senate { Rule, Senate }
@@ -13,6 +15,29 @@ pub fn rule_summary(senate: Senate, rule: Rule, power: Power) -> Text {
 
     {power_table(senate, rule, power)}
     """
+}
+
+pub fn minimal_heading(found: Minimal) -> Text {
+  listed = found.smallest.size
+  note = if 0 < listed < found.count {
+    " (the first {listed.with_commas()}, smallest first)"
+  } else {
+    ""
+  }
+
+  "Minimal winning coalitions: {found.count.with_commas()}{note}\n"
+}
+
+pub fn coalition_line(senate: Senate, coalition: Coalition) -> Text {
+  if coalition == 0 { return "  (no blocs at all)\n" }
+  var line = "", separator = "  "
+  for bloc, name in senate.names {
+    if not has_member(coalition, bloc) { continue }
+    line.add("{separator}{name}")
+    separator = " + "
+  }
+
+  line + "\n"
 }
 
 fn in_words(tallies: Tallies) -> Text {
