@@ -10,10 +10,11 @@ import ./report
 import ./senate { Senate }
 
 // Reports how often each voting bloc is decisive. The input has up to 30 blocs, and one or more
-// rules. Each line gives seats, regions and committees:
+// rules. Later rules are compared with the first. Each line gives seats, regions and committees:
 //
 //     bloc Hill Farmers: 30 2 1
 //     rule current: 51 0 0
+//
 data Options {
   file: cli.FileOrDash?,  // the senate, or standard input if it's left out
   list: Size = 10,        // list up to N minimal winning coalitions for each rule
@@ -22,13 +23,18 @@ data Options {
 Options is cli.Cli { file as "FILE", list as "-l --list N" }
 
 fn print_report(parsed: Senate, list_size: Size, add: fn([u8]) fails io.Error) {
+  powers = parsed.rules.map(rule => power.measure(rule.game))
   for index, rule in parsed.rules {
     if index > 0 { add("\n") }
-    add(report.rule_summary(parsed, rule, power.measure(rule.game)))
+    add(report.rule_summary(parsed, rule, powers[index]))
 
     found = minimal.find(rule.game, list_size)
     add("\n{report.minimal_heading(found)}")
     for coalition in found.smallest { add(report.coalition_line(parsed, coalition)) }
+  }
+
+  for later in 1..powers.size {
+    add("\n{report.comparison(parsed, powers, from: 0, to: later)}")
   }
 }
 

@@ -57,6 +57,34 @@ test "the senate comes from a file or standard input" with scenarios {
   })
 }
 
+test "each later rule is compared with the first" with scenarios {
+  shifts = """
+    How power shifts from "current" to "all regions":
+
+    Bloc      Before      After  Shift in points
+    North     33.33%     50.00%         up 16.67
+    South     33.33%  powerless       down 33.33
+    Isles     33.33%     50.00%         up 16.67
+    Moor   powerless  powerless             none
+
+    How power shifts from "current" to "out of reach":
+
+    Bloc      Before      After  Shift in points
+    North     33.33%  powerless       down 33.33
+    South     33.33%  powerless       down 33.33
+    Isles     33.33%  powerless       down 33.33
+    Moor   powerless  powerless             none
+
+    """
+
+  with_tool(() => {
+    input = "{council}\nrule all regions: 5 2 0\nrule out of reach: 10 0 0"
+    output = run_command("", input: input).stdout
+    expect output.starts_with("{council_report}\nRule \"all regions\" needs 5 seats, 2 regions")
+    expect output.ends_with("Minimal winning coalitions: 0\n\n{shifts}")
+  })
+}
+
 test "--list says how many coalitions to list" with scenarios {
   with_tool(() => {
     expect run_command("council --list 0").stdout.ends_with("coalitions: 3\n")

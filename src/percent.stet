@@ -2,21 +2,49 @@
 
 const hundredths_in_whole = 10_000
 
-// Rounds half up. But only nothing is shown as 0%, and only everything as 100%, so a bloc with a
-// little power never looks powerless.
-pub fn text(part: i128, whole: i128) -> Text {
-  require 0 <= part <= whole
+// The counts are below 2^35, and comparing two fractions multiplies them, so they need an i128.
+pub data Fraction { part: i128, whole: i128 } where 0 <= part <= whole, whole > 0
 
-  if part == 0 { return "0.00%" }
-  hundredths = (2 * part * hundredths_in_whole + whole) / (2 * whole)
-  if hundredths == 0 { return "<0.01%" }
-  if hundredths == hundredths_in_whole and part < whole { return ">99.99%" }
-  "{hundredths / 100}.{Int(hundredths % 100).zero_pad(2)}%"
+pub fn Fraction.new(part: i128, whole: i128) -> Fraction { Fraction { part, whole } }
+
+pub fn Fraction.percent(self) -> Text { "{@points()}%" }
+
+// Gives the difference in percentage points. It's taken before any rounding.
+pub fn shift(before: Fraction, after: Fraction) -> Text {
+  gain = after.part * before.whole - before.part * after.whole
+  if gain == 0 { return "none" }
+  size = Fraction(gain.abs(), before.whole * after.whole)
+  "{if gain > 0 { "up" } else { "down" }} {size.points()}"
 }
 
-expect [text(1, 3), text(2, 3), text(1, 32), text(1, 100)] == ["33.33%", "66.67%", "3.13%", "1.00%"]
+// Rounds half up. But only nothing is shown as 0, and only everything as 100, so a bloc with a
+// little power never looks powerless.
+fn Fraction.points(self) -> Text {
+  hundredths = (2 * @part * hundredths_in_whole + @whole) / (2 * @whole)
+  if hundredths == 0 and @part > 0 { return "<0.01" }
+  if hundredths == hundredths_in_whole and @part < @whole { return ">99.99" }
+  "{hundredths / 100}.{Int(hundredths % 100).zero_pad(2)}"
+}
 
-expect [text(0, 0), text(0, 5), text(1, 20_001), text(1, 20_000)]
-  == ["0.00%", "0.00%", "<0.01%", "0.01%"]
+test "a percentage is rounded, but never to nothing or to everything" {
+  cases = [
+    (1, 3, "33.33%"),
+    (2, 3, "66.67%"),
+    (1, 32, "3.13%"),
+    (1, 100, "1.00%"),
+    (0, 5, "0.00%"),
+    (1, 20_001, "<0.01%"),
+    (1, 20_000, "0.01%"),
+    (19_999, 20_000, ">99.99%"),
+    (5, 5, "100.00%"),
+  ]
 
-expect [text(19_999, 20_000), text(5, 5)] == [">99.99%", "100.00%"]
+  for (part, whole, expected) in cases { expect Fraction(part, whole).percent() == expected }
+}
+
+test "a shift is exact" {
+  expect shift(Fraction(1, 3), Fraction(2, 6)) == "none"
+  expect shift(Fraction(1, 3), Fraction(2, 3)) == "up 33.33"
+  expect shift(Fraction(1, 1), Fraction(0, 1)) == "down 100.00"
+  expect shift(Fraction(1 << 34, 1 << 35), Fraction((1 << 34) - 1, 1 << 35)) == "down <0.01"
+}

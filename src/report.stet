@@ -2,7 +2,7 @@
 import unicode
 import ./coalitions { Coalition, has_member }
 import ./minimal { Minimal }
-import ./percent
+import ./percent { Fraction }
 import ./power { Power }
 import ./senate { Rule, Senate }
 import ./tallies { Tallies }
@@ -40,6 +40,25 @@ pub fn coalition_line(senate: Senate, coalition: Coalition) -> Text {
   line + "\n"
 }
 
+// Compares two of the senate's rules. There's a Power for each rule.
+pub fn comparison(senate: Senate, powers: [Power], from: Size, to: Size) -> Text {
+  var rows: List<List<Text>> = [["Bloc", "Before", "After", "Shift in points"]]
+  for bloc, name in senate.names {
+    rows.push([
+      name,
+      share_text(powers[from], bloc),
+      share_text(powers[to], bloc),
+      percent.shift(share(powers[from], bloc), share(powers[to], bloc)),
+    ])
+  }
+
+  """
+    How power shifts from "{senate.rules[from].name}" to "{senate.rules[to].name}":
+
+    {unicode.format_table(rows, [:left, :right, :right, :right])}
+    """
+}
+
 fn in_words(tallies: Tallies) -> Text {
   seats = counted(tallies.seats, "seat")
   "{seats}, {counted(tallies.regions, "region")} and {counted(tallies.committees, "committee")}"
@@ -63,7 +82,7 @@ fn power_table(senate: Senate, rule: Rule, power: Power) -> Text {
       weight.regions.with_commas(),
       weight.committees.with_commas(),
       power.decisive[bloc].with_commas(),
-      percent.text(power.decisive[bloc], coalitions_with_a_bloc),
+      Fraction(power.decisive[bloc], coalitions_with_a_bloc).percent(),
       share_text(power, bloc),
     ])
   }
@@ -71,8 +90,13 @@ fn power_table(senate: Senate, rule: Rule, power: Power) -> Text {
   unicode.format_table(rows, [:left, :right, :right, :right, :right, :right, :right])
 }
 
-// A bloc's share of all the blocs' decisive coalitions, which is its Banzhaf index.
 fn share_text(power: Power, bloc: Int) -> Text {
+  if power.decisive[bloc] == 0 { "powerless" } else { share(power, bloc).percent() }
+}
+
+// A bloc's share of all the blocs' decisive coalitions, which is its Banzhaf index. If no bloc is
+// ever decisive, each has a share of 0.
+fn share(power: Power, bloc: Int) -> Fraction {
   count = power.decisive[bloc]
-  if count == 0 { "powerless" } else { percent.text(count, power.decisive.sum()) }
+  if count == 0 { Fraction(0, 1) } else { Fraction(count, power.decisive.sum()) }
 }
