@@ -5,6 +5,8 @@
 // Each field starts at the value of its guard bit, less its threshold. So the addition that brings
 // a tally up to its threshold carries into the guard, and one mask tests all three. A field is wide
 // enough for all the blocs together, so nothing ever carries past a guard.
+must not panic
+
 import ./tallies { Amount, Tallies, word_number_bits }
 
 type Width = Int where 0 <= it <= word_number_bits
