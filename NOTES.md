@@ -14,3 +14,13 @@
 4. A bloc is called powerless only if it changes no outcome.
 5. Every listed minimal winning coalition wins, and loses when any one member leaves.
 6. Thirty blocs are measured at many millions of coalitions a second.
+
+## Other rules
+- A name runs up to the last colon on its line. It can't have control characters.
+- Two blocs, or two rules, can't have names that differ only in case.
+- A threshold may be more than all the blocs have. Then nothing wins, and every bloc is powerless.
+- If all three thresholds are 0, everything wins and every bloc is powerless. The one minimal
+  winning coalition is listed as `(no blocs at all)`.
+- Percentages are rounded half up. One that would be rounded to 0 or 100 is shown as `<0.01%` or
+  `>99.99%`. A shift is worked out before rounding, and a powerless bloc has a share of 0 in it.
+- If any line is refused, no report is printed, even for the rules that were fine.
