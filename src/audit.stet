@@ -24,10 +24,6 @@ pub fn is_minimal_winning(weights: [Tallies], thresholds: Tallies, coalition: Co
   }
 
   for bloc, weight in weights {
-    invariant every earlier in 0..bloc {
-      if has_bit(coalition, earlier) { not wins(weights, thresholds, coalition, earlier) }
-    }
-
     proof leaving_subtracts(weights, coalition, bloc)
     can_be_spared = seats - weight.seats >= thresholds.seats
       and regions - weight.regions >= thresholds.regions

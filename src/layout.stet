@@ -60,7 +60,6 @@ pub fn Layout.guards(self) -> u64 {
       @regions_at() + @region_bits,
       @committees_at() + @committee_bits,
     )
-    cases @seat_bits
   }
 
   (u64(1) << @seat_bits)
