@@ -1,43 +1,55 @@
 // The blocs' weights under one rule, both as plain numbers and packed into words.
-import ./coalitions { Coalition, has_member, max_blocs }
+import ./coalitions { Bloc, Coalition, has_member, max_blocs }
 import ./layout { Layout }
 import ./tallies { Tallies }
 
 pub type Game {
   pub readonly weights: List<Tallies>,
   pub readonly thresholds: Tallies,
+  // The weights, with 0 for each tally that the rule doesn't ask for. These are what's packed.
+  pub readonly counted: List<Tallies>,
+  pub readonly layout: Layout,
   pub readonly packed_weights: List<u64>,
   pub readonly guards: u64,
-  empty_word: u64,
-  // For each bloc, those that have at least as much of all three tallies, including itself.
-  pub readonly at_least_as_strong: List<Coalition>,
+  pub readonly empty_word: u64,
 } where weights.size <= max_blocs
 
 // Returns none if the tallies don't fit in one word.
 pub fn Game.new(weights: [Tallies], thresholds: Tallies) -> Game? {
   require weights.size <= max_blocs
 
-  fields = try Layout.fitting(try tallies.total(weights), thresholds)
+  layout = try Layout.fitting(try tallies.total(weights), thresholds)
+  counted = weights.map(weight => Tallies {
+    seats: if thresholds.seats > 0 { weight.seats } else { 0 },
+    regions: if thresholds.regions > 0 { weight.regions } else { 0 },
+    committees: if thresholds.committees > 0 { weight.committees } else { 0 },
+  })
+
   Game {
     weights,
     thresholds,
-    packed_weights: weights.map(weight => fields.pack(weight)),
-    guards: fields.guards(),
-    empty_word: fields.empty_word(thresholds),
-    at_least_as_strong: weights.map(weight => blocs_covering(weights, weight)),
+    counted,
+    layout,
+    packed_weights: counted.map(weight => layout.pack(weight)),
+    guards: layout.guards(),
+    empty_word: layout.empty_word(thresholds),
   }
-}
-
-fn blocs_covering(weights: [Tallies], least: Tallies) -> Coalition {
-  var blocs: Coalition = 0
-  for bloc, weight in weights {
-    if weight.covers(least) { blocs |= u32(1) << bloc }
-  }
-
-  blocs
 }
 
 pub fn Game.bloc_count(self) -> Int { @weights.size }
+
+// Orders the blocs by their shares of the tallies that count. The order only affects speed.
+pub fn Game.largest_first(self) -> List<Bloc> {
+  totals = tallies.total(@counted) else panic("the totals fit in the word")
+  List.filled_by(@bloc_count(), bloc => Bloc(bloc)).sorted_by(bloc => {
+    var share = 0.0
+    for tally in 0..3 {
+      share += F64(@counted[bloc].at(tally)) / F64(totals.at(tally) + 1)
+    }
+
+    -share
+  })
+}
 
 // Adds up a coalition from scratch, for the start of a walk.
 pub fn Game.word_of(self, coalition: Coalition) -> u64 {

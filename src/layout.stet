@@ -7,7 +7,7 @@
 // enough for all the blocs together, so nothing ever carries past a guard.
 must not panic
 
-import ./tallies { Amount, Tallies, word_number_bits }
+import ./tallies { Amount, Tallies, Tally, word_number_bits }
 
 type Width = Int where 0 <= it <= word_number_bits
 
@@ -75,6 +75,21 @@ pub fn Layout.empty_word(self, thresholds: Tallies) -> u64 {
 }
 
 pub inline fn is_winning(word: u64, guards: u64) -> Bool { word & guards == guards }
+
+// Returns how far a word's tally is below its threshold. That's negative if there's some to spare.
+pub inline fn Layout.shortfall(self, word: u64, tally: Tally) -> Int {
+  (at, width) = @field(tally)
+  (1 << width) - Int((word >> at) & ((u64(2) << width) - 1))
+}
+
+// Returns where a tally's field starts, and its width.
+inline fn Layout.field(self, tally: Tally) -> (Int, Width) {
+  match tally {
+    0 => (0, @seat_bits)
+    1 => (@regions_at(), @region_bits)
+    else => (@committees_at(), @committee_bits)
+  }
+}
 
 fn Layout.regions_at(self) -> Int { @seat_bits + 1 }
 

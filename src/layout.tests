@@ -23,6 +23,13 @@ test "a coalition has to reach all three thresholds" {
   }
 }
 
+test "a word shows how far each tally is from its threshold" {
+  thresholds = Tallies(51, 4, 0)
+  layout = fitted(Tallies(127, 7, 5), thresholds)
+  word = layout.empty_word(thresholds) + layout.pack(Tallies(1, 7, 0))
+  expect List.filled_by(3, tally => layout.shortfall(word, tally)) == [50, -3, 0]
+}
+
 test "the fields can fill the whole word, and no more" {
   full = Tallies((1 << 41) - 1, (1 << 15) - 1, 31)
   layout = fitted(full, full)

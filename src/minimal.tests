@@ -16,8 +16,23 @@ test "they are the model's" (bloc_count: BlocCount, scale: Scale, seed: u64, lis
   expect_the_models(random_vote(bloc_count, scale, seed), list_size)
 }
 
-test "they are the model's when each part has several steps" {
-  scale = each(Scale.tiny, Scale.small)
+type TailSize = Int where 1 <= it <= 4
+
+test "they are the model's when the search has many levels" (
+  scale: Scale,
+  seed: u64,
+  list_size: u8,
+  tail_size: TailSize,
+) {
+  vote = random_vote(10, scale, seed)
+  expected = minimal_coalitions(vote.outcomes(), 10).map(members => u32(members))
+  game = Game(vote.weights, vote.thresholds) else panic("the test's numbers fit")
+  expect search(game, list_size, tail_size)
+    == Minimal { count: expected.size, smallest: expected.first_items(list_size) }
+}
+
+test "they are the model's when the tail is full" {
+  scale = each(Scale.all)
   first = random_vote(7, scale, u64(each(0..3)))
   expect_the_models(
     Vote { ..first, weights: first.weights + random_vote(6, scale, 9).weights },

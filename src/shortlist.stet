@@ -13,16 +13,19 @@ pub fn Shortlist.new(limit: Size) -> Shortlist {
   Shortlist { limit, candidates: [], cutoff: if limit == 0 { 0 } else { Int.max_value() } }
 }
 
-pub inline fn Shortlist.offer(edit self, coalition: Coalition) {
-  if rank(coalition) >= @cutoff { return }
+// Returns false if no coalition of this many or more of these blocs can make the list.
+pub inline fn Shortlist.has_room_for(self, size: Size, among: Coalition) -> Bool {
+  rank_at_size(size, among) < @cutoff
+}
+
+// Returns false if the coalition is already known not to make the list.
+pub fn Shortlist.offer(edit self, coalition: Coalition) -> Bool {
+  if rank(coalition) >= @cutoff { return false }
   @candidates.push(coalition)
 
   // Letting the list double between sorts keeps the cost of each offer constant.
   if @candidates.size >= 2 * @limit { @trim() }
-}
-
-pub fn Shortlist.merge(edit self, other: Shortlist) {
-  for coalition in other.candidates { @offer(coalition) }
+  true
 }
 
 pub fn Shortlist.into_list(take self) -> List<Coalition> {
@@ -37,7 +40,9 @@ fn Shortlist.trim(edit self) {
   @candidates.truncate(@limit)
 }
 
+inline fn rank(coalition: Coalition) -> Int { rank_at_size(coalition.count_ones(), coalition) }
+
 // The size is on top. Below it is a 0 for each member, with the first bloc's the most significant.
-inline fn rank(coalition: Coalition) -> Int {
-  (coalition.count_ones() << 32) | Int(~coalition.reverse_bits())
+inline fn rank_at_size(size: Size, members: Coalition) -> Int {
+  (size << 32) | Int(~members.reverse_bits())
 }

@@ -4,12 +4,18 @@ fn members(coalition: Coalition) -> List<Int> {
 
 type Limit = Int where 0 <= it <= 6
 
-test "it keeps what sorting them all would" (first: List<u32>, second: List<u32>, limit: Limit) {
-  var shortlist = Shortlist(limit), other = Shortlist(limit)
-  for coalition in first { shortlist.offer(coalition) }
-  for coalition in second { other.offer(coalition) }
-  shortlist.merge(other)
+test "it keeps what sorting them all would" (offers: List<u32>, limit: Limit) {
+  var shortlist = Shortlist(limit)
+  for coalition in offers { _ = shortlist.offer(coalition) }
 
-  sorted = (first + second).sorted_by(coalition => (members(coalition).size, members(coalition)))
+  sorted = offers.sorted_by(coalition => (members(coalition).size, members(coalition)))
   expect shortlist.into_list() == sorted.first_items(limit)
+}
+
+test "it has room for whatever it would take" (offers: List<u8>, others: u8, limit: Limit) {
+  var shortlist = Shortlist(limit)
+  for coalition in offers {
+    has_room = shortlist.has_room_for(coalition.count_ones(), coalition | others)
+    if shortlist.offer(coalition) { expect has_room }
+  }
 }

@@ -13,6 +13,13 @@ pub fn Tallies.new(seats: Amount, regions: Amount, committees: Amount) -> Tallie
   Tallies { seats, regions, committees }
 }
 
+// The position of one of the three: seats, regions or committees.
+pub type Tally = Int where 0 <= it < 3
+
+pub inline fn Tallies.at(self, tally: Tally) -> Amount {
+  if tally == 0 { @seats } else if tally == 1 { @regions } else { @committees }
+}
+
 // Returns none if a sum is too large to be an Amount.
 pub fn Tallies.plus(self, other: Tallies) -> Tallies? {
   Tallies {

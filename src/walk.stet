@@ -4,7 +4,7 @@
 // in k. The rest are the walking blocs. At each step one of them joins or leaves in every lane, so
 // each new coalition costs one addition and one mask.
 import masks
-import ./coalitions { Bloc, Coalition, changed_bit, gray_code, has_member }
+import ./coalitions { Coalition, changed_bit, gray_code, has_member }
 import ./game { Game }
 import ./layout { is_winning }
 
@@ -58,15 +58,6 @@ pub inline fn each_step(game: Game, steps: Steps, visit: fn(Walk)) {
 pub inline fn Walk.winners(self, game: Game) -> Lanes {
   guards = game.guards
   masks.bitmask_x64(lane => is_winning(@words[lane], guards)) & @lanes_in_use
-}
-
-// Returns the lanes that would win if one of the walking members left.
-pub inline fn Walk.winners_without(self, game: Game, bloc: Bloc) -> Lanes {
-  require has_member(@members, bloc)
-
-  guards = game.guards
-  weight = game.packed_weights[bloc]
-  masks.bitmask_x64(lane => is_winning(@words[lane] -% weight, guards))
 }
 
 fn Walk.at(game: Game, step: u32) -> Walk {

@@ -1,0 +1,173 @@
+// Answers for every subset of a few blocs at once, with one bit for each subset.
+//
+// The search for minimal coalitions settles the larger blocs one by one, and leaves the smallest,
+// its tail, to this module. Subset k has the tail's blocs whose bits are set in k.
+import ./coalitions { Bloc, Coalition }
+import ./game { Game }
+import ./layout { Layout }
+import ./shortlist { Shortlist }
+import ./tallies { Amount }
+
+pub const max_tail_blocs = 11
+const subset_count = 1 << max_tail_blocs
+const word_count = subset_count / 64
+
+// Bit k of word w is for subset 64 * w + k.
+pub type Subsets = [u64; word_count]
+
+// Within a word, the subsets that have each of the first six blocs.
+const in_word_with: [u64; 6] = [
+  0xaaaa_aaaa_aaaa_aaaa,
+  0xcccc_cccc_cccc_cccc,
+  0xf0f0_f0f0_f0f0_f0f0,
+  0xff00_ff00_ff00_ff00,
+  0xffff_0000_ffff_0000,
+  0xffff_ffff_0000_0000,
+]
+
+const of_size: List<Subsets> = List.filled_by(max_tail_blocs + 1, size => subsets_of_size(size))
+
+fn subsets_of_size(size: Int) -> Subsets {
+  var subsets: Subsets = [0; word_count]
+  for subset in 0..subset_count {
+    if subset.count_ones() == size { subsets[subset / 64] |= u64(1) << (subset % 64) }
+  }
+
+  subsets
+}
+
+// For one tally, the subsets that reach each amount. No subset reaches the last row.
+type Reach {
+  rows: List<Subsets>,
+  // The amount for each row but the last. If it's empty, a row's amount is its position.
+  amounts: List<Int>,
+}
+
+fn Reach.new(weights: [Amount]) -> Reach {
+  // A tail that's short of blocs is filled up with ones of no weight. They can always be spared.
+  var sums = List.filled(subset_count, 0)
+  for bit in 0..max_tail_blocs {
+    weight = weights.get(bit) else 0
+    for subset in 0..1 << bit { sums[(1 << bit) + subset] = sums[subset] + weight }
+  }
+
+  total = sums[subset_count - 1]
+  var amounts = List<Int>()
+  if total >= subset_count {
+    amounts = copy sums
+    amounts.sort_by_int(sum => sum)
+    amounts.dedup()
+  }
+
+  last_row = if amounts.is_empty() { total + 1 } else { amounts.size }
+  var reach = Reach { rows: List.filled(last_row + 1, [u64(0); word_count]), amounts }
+  for subset, sum in sums {
+    row = reach.row_of(sum)
+    reach.rows[row][subset / 64] |= u64(1) << (subset % 64)
+  }
+
+  for row in reverse 0..last_row {
+    for word in 0..word_count { reach.rows[row][word] |= reach.rows[row + 1][word] }
+  }
+
+  reach
+}
+
+inline fn Reach.row_of(self, amount: Int) -> Int {
+  if @amounts.is_empty() { return min(max(amount, 0), @rows.size - 1) }
+  @amounts.partition_point(reached => reached < amount)
+}
+
+pub type Tail {
+  // The first bloc of the senate comes last, so of two subsets of one size, the one with the higher
+  // number is listed first.
+  blocs: List<Bloc>,
+  layout: Layout,
+  seats: Reach,
+  regions: Reach,
+  committees: Reach,
+}
+
+pub fn Tail.new(game: Game, chosen: [Bloc]) -> Tail {
+  require chosen.size <= max_tail_blocs
+
+  blocs = chosen.sorted().reversed()
+  weights = blocs.map(bloc => game.counted[bloc])
+  Tail {
+    blocs,
+    layout: game.layout,
+    seats: Reach(weights.map(weight => weight.seats)),
+    regions: Reach(weights.map(weight => weight.regions)),
+    committees: Reach(weights.map(weight => weight.committees)),
+  }
+}
+
+// Returns the subsets that would make a winner of the coalition that has this word.
+pub inline fn Tail.completing(self, word: u64) -> Subsets {
+  seats = @seats.rows[@seats.row_of(@layout.shortfall(word, 0))]
+  regions = @regions.rows[@regions.row_of(@layout.shortfall(word, 1))]
+  committees = @committees.rows[@committees.row_of(@layout.shortfall(word, 2))]
+  var subsets: Subsets = [0; word_count]
+  for w in 0..word_count { subsets[w] = seats[w] & regions[w] & committees[w] }
+  subsets
+}
+
+// Returns the winners that stop being winners when any one of their own blocs leaves.
+pub inline fn needing_every_bloc(winners: Subsets) -> Subsets {
+  var needing: Subsets = [0; word_count]
+  for w in 0..word_count { needing[w] = needing_the_first_six(winners[w]) }
+  for bit in 0..max_tail_blocs - 6 {
+    for w in 0..word_count {
+      needing[w] &= ~(if (w >> bit) & 1 == 1 { winners[w ^ (1 << bit)] } else { 0 })
+    }
+  }
+
+  needing
+}
+
+// Without one of the first six blocs, a subset is another in the same word, which a shift finds.
+inline fn needing_the_first_six(winners: u64) -> u64 {
+  tested claim every subset in 0..64 {
+    has_bit(result, subset)
+      == (has_bit(winners, subset) and every bloc in 0..6 {
+        if (subset >> bloc) & 1 == 1 { not has_bit(winners, subset - (1 << bloc)) }
+      })
+  }
+
+  var needing = winners
+  for bloc in 0..6 { needing &= ~((winners <<% (1 << bloc)) & in_word_with[bloc]) }
+  needing
+}
+
+pub inline fn without(subsets: Subsets, removed: Subsets) -> Subsets {
+  var left: Subsets = [0; word_count]
+  for w in 0..word_count { left[w] = subsets[w] & ~removed[w] }
+  left
+}
+
+pub inline fn count(subsets: Subsets) -> Int {
+  var total = 0
+  for w in 0..word_count { total += subsets[w].count_ones() }
+  total
+}
+
+// Offers each subset together with the larger members, in the list's order, until one is refused.
+pub simd fn Tail.offer(self, subsets: Subsets, members: Coalition, edit shortlist: Shortlist) {
+  for size in 0..=@blocs.size {
+    if not shortlist.has_room_for(members.count_ones() + size, u32.max_value()) { return }
+    for w in reverse 0..word_count {
+      var left = subsets[w] & of_size[size][w]
+      while left != 0 {
+        bit = left.bit_width() - 1
+        if not shortlist.offer(members | @coalition_of(64 * w + bit)) { return }
+        left ^= u64(1) << bit
+      }
+    }
+  }
+}
+
+fn Tail.coalition_of(self, subset: Int) -> Coalition {
+  var coalition: Coalition = 0
+  for bit, bloc in @blocs { coalition |= u32((subset >> bit) & 1) << bloc }
+  coalition
+}
