@@ -10,6 +10,16 @@ pub type Coalition = u32
 
 pub inline fn has_member(coalition: Coalition, bloc: Bloc) -> Bool { (coalition >> bloc) & 1 == 1 }
 
+// If bit k of a word stands for the coalition k, these are the bits that each bloc is a member in.
+pub const in_word_with: [u64; 6] = [
+  0xaaaa_aaaa_aaaa_aaaa,
+  0xcccc_cccc_cccc_cccc,
+  0xf0f0_f0f0_f0f0_f0f0,
+  0xff00_ff00_ff00_ff00,
+  0xffff_0000_ffff_0000,
+  0xffff_ffff_0000_0000,
+]
+
 pub inline fn gray_code(step: u32) -> u32 { step ^ (step >> 1) }
 
 // Returns the bit in which this step's code differs from the one before.
@@ -28,3 +38,9 @@ pub proof fn no_code_is_repeated_or_out_of_range(step: u32, other: u32, bits: In
 }
 
 expect List.filled_by(8, step => gray_code(u32(step))) == [0, 1, 3, 2, 6, 7, 5, 4]
+
+test "in_word_with has the bits whose number has the bloc's bit" {
+  for bloc, bits in in_word_with {
+    for k in 0..64 { expect ((bits >> k) & 1 == 1) == has_member(u32(k), bloc) }
+  }
+}

@@ -1,5 +1,5 @@
 // The blocs' weights under one rule, both as plain numbers and packed into words.
-import ./coalitions { Bloc, Coalition, has_member, max_blocs }
+import ./coalitions { Bloc, max_blocs }
 import ./layout { Layout }
 import ./tallies { Tallies }
 
@@ -49,14 +49,4 @@ pub fn Game.largest_first(self) -> List<Bloc> {
 
     -share
   })
-}
-
-// Adds up a coalition from scratch, for the start of a walk.
-pub fn Game.word_of(self, coalition: Coalition) -> u64 {
-  var word = @empty_word
-  for bloc, weight in @packed_weights {
-    if has_member(coalition, bloc) { word += weight }
-  }
-
-  word
 }

@@ -59,10 +59,13 @@ pub table Scale | seats: Int      | regions: Int | committees: Int {
 }
 
 // Each threshold is usually one that some coalition meets exactly, and sometimes one more or 0.
-pub fn random_vote(bloc_count: BlocCount, scale: Scale, seed: u64) -> Vote {
+pub fn random_vote(bloc_count: Size, scale: Scale, seed: u64) -> Vote {
   var rng = random.new(seed)
+
+  // Ten huge blocs fill the word, so more of them need fewer seats each to fit.
+  most_seats = if scale is :huge and bloc_count > 10 { scale.seats / 64 } else { scale.seats }
   weights = List.filled_by(bloc_count, _ => Tallies {
-    seats: rng.between(0, scale.seats),
+    seats: rng.between(0, most_seats),
     regions: rng.between(0, scale.regions),
     committees: rng.between(0, scale.committees),
   })

@@ -6,10 +6,8 @@
 // wins with it less the wins without it, and a coalition needs testing only once.
 import parallel
 import ./game { Game }
-import ./walk { lane_blocs, lanes_with }
-
-// The steps are shared among the cores in this many parts.
-const max_parts = 256
+import ./walk { Course, Stretch }
+import ./wins { Counter, Wins, max_sheets }
 
 pub data Power {
   winning: Size,
@@ -17,37 +15,28 @@ pub data Power {
   decisive: List<Size>,
 }
 
-// No count is above 2^30. The array has a whole number of vectors.
-type Wins { total: u32 = 0, with_bloc: [u32; 32] = [0; 32] }
-
 pub fn measure(game: Game) -> Power {
-  parts = parallel.map(walk.split(game, max_parts), steps => count_wins(game, steps))
-  winning = parts.sum(part => Int(part.total))
-  decisive = List.filled_by(game.bloc_count(), bloc => {
-    wins_with = parts.sum(part => Int(part.with_bloc[bloc]))
-    wins_without = winning - wins_with
-    Size(wins_with - wins_without)
-  })
+  course = Course(game)
+  var all = Wins {}
+  for part in parallel.map(course.split(max_sheets), stretch => count_wins(course, stretch)) {
+    all.add(part)
+  }
 
-  Power { winning, decisive }
+  // Each place that has no bloc makes the walk visit every coalition twice as often.
+  visits = 1 << (course.places.size - game.bloc_count())
+  var decisive = List<Size>.filled(game.bloc_count(), 0)
+  for place, holder in course.places {
+    bloc = holder else continue
+    wins_with = all.with_place[place]
+    wins_without = all.total - wins_with
+    decisive[bloc] = Int(wins_with - wins_without) / visits
+  }
+
+  Power { winning: Int(all.total) / visits, decisive }
 }
 
-simd fn count_wins(game: Game, steps: walk.Steps) -> Wins {
-  // The lane blocs are counted apart, so that the other counts can stay in vector registers.
-  var wins = Wins {}, with_lane_bloc = [0; lane_blocs]
-  walk.each_step(game, steps, now => {
-    winners = now.winners(game)
-    count = u32(winners.count_ones())
-    wins.total += count
-    for bloc in 0..32 {
-      wins.with_bloc[bloc] += if (now.members >> bloc) & 1 == 1 { count } else { 0 }
-    }
-
-    for bloc in 0..lane_blocs {
-      with_lane_bloc[bloc] += (winners & lanes_with[bloc]).count_ones()
-    }
-  })
-
-  for bloc, count in with_lane_bloc { wins.with_bloc[bloc] = u32(count) }
-  wins
+fn count_wins(course: Course, stretch: Stretch) -> Wins {
+  var counter = Counter()
+  course.each_sheet(stretch, (members, sheet) => counter.add(members, sheet))
+  counter.finish()
 }

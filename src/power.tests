@@ -18,7 +18,15 @@ test "the counts are the model's" (bloc_count: BlocCount, scale: Scale, seed: u6
   expect power.decisive == List.filled_by(bloc_count, bloc => decisive_count(outcomes, bloc))
 }
 
-// With 16 blocs, each part has several steps, and a twin may be a lane bloc or a walking one.
+test "the counts are the model's when there are several sheets" {
+  vote = random_vote(18, :small, 3)
+  outcomes = vote.outcomes()
+  power = power_of(vote)
+  expect 0 < power.winning < 1 << 18 and power.winning == outcomes.count(wins => wins)
+  expect power.decisive == List.filled_by(18, bloc => decisive_count(outcomes, bloc))
+}
+
+// With 16 blocs, a twin may be a lane bloc, an inner one or an outer one.
 test "blocs with identical weights get identical counts" (scale: Scale, seed: u64) {
   half = random_vote(8, scale, seed)
   decisive = power_of(Vote { ..half, weights: half.weights + half.weights }).decisive

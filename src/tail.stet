@@ -2,7 +2,7 @@
 //
 // The search for minimal coalitions settles the larger blocs one by one, and leaves the smallest,
 // its tail, to this module. Subset k has the tail's blocs whose bits are set in k.
-import ./coalitions { Bloc, Coalition }
+import ./coalitions { Bloc, Coalition, in_word_with }
 import ./game { Game }
 import ./layout { Layout }
 import ./shortlist { Shortlist }
@@ -14,16 +14,6 @@ const word_count = subset_count / 64
 
 // Bit k of word w is for subset 64 * w + k.
 pub type Subsets = [u64; word_count]
-
-// Within a word, the subsets that have each of the first six blocs.
-const in_word_with: [u64; 6] = [
-  0xaaaa_aaaa_aaaa_aaaa,
-  0xcccc_cccc_cccc_cccc,
-  0xf0f0_f0f0_f0f0_f0f0,
-  0xff00_ff00_ff00_ff00,
-  0xffff_0000_ffff_0000,
-  0xffff_ffff_0000_0000,
-]
 
 const of_size: List<Subsets> = List.filled_by(max_tail_blocs + 1, size => subsets_of_size(size))
 

@@ -1,82 +1,153 @@
-// Visits coalitions in Gray code order, on 64 walks that run side by side in vector lanes.
+// Visits every coalition in Gray code order, on 64 walks that run side by side in vector lanes.
 //
-// The first six blocs are the lane blocs. They never change: lane k has those whose bits are set
-// in k. The rest are the walking blocs. At each step one of them joins or leaves in every lane, so
-// each new coalition costs one addition and one mask.
-import masks
-import ./coalitions { Coalition, changed_bit, gray_code, has_member }
+// The blocs are given places, the smallest first. Five are the inner blocs, which change most
+// often, and a lap is the 32 steps that try every combination of them. Six are the lane blocs,
+// which never change: lane k has those whose bits are set in k. The rest are the outer blocs, and
+// one of them changes between laps. Each new coalition costs one addition and one mask.
+import ./coalitions { Bloc, changed_bit, gray_code }
 import ./game { Game }
-import ./layout { is_winning }
 
 pub const lane_blocs = 6
-const lane_count = 1 << lane_blocs
+pub const inner_blocs = 5
+pub const lane_count = 1 << lane_blocs
+pub const lap_steps = 1 << inner_blocs
 
-// Bit k is set for lane k.
-pub type Lanes = u64
+// The outcomes are handed over a sheet at a time, and this many outer blocs change within one.
+pub const lap_blocs = 5
+pub const sheet_laps = 1 << lap_blocs
+pub const sheet_blocs = lane_blocs + inner_blocs + lap_blocs
 
-// The lanes that each lane bloc is a member in.
-pub const lanes_with: [Lanes; lane_blocs] = [
-  0xaaaa_aaaa_aaaa_aaaa,
-  0xcccc_cccc_cccc_cccc,
-  0xf0f0_f0f0_f0f0_f0f0,
-  0xff00_ff00_ff00_ff00,
-  0xffff_0000_ffff_0000,
-  0xffff_ffff_0000_0000,
-]
+// Bit k is set if the coalition wins whose places below `sheet_blocs` are the bits of k.
+pub type Sheet = [u8; (1 << sheet_blocs) / 8]
 
-pub type Walk {
-  // The walking blocs that are members now.
-  pub readonly members: Coalition,
-  words: [u64; lane_count],
-  // With fewer than six blocs, some lanes stand for no coalition.
-  lanes_in_use: Lanes,
+// The sheets from first up to end. The later places are the bits of a sheet's Gray code.
+pub data Stretch { first: u32, end: u32 } where first < end
+
+pub type Course {
+  // The bloc in each place: lane blocs, inner blocs and then outer ones. If a senate is too small
+  // to fill a sheet, the places that are left over have no bloc, and no weight.
+  pub readonly places: List<Bloc?>,
+  empty_word: u64,
+  guards: u64,
+  lane_weights: [u64; lane_count],
+  inner_weights: [u64; inner_blocs],
+  outer_weights: [u64; 33],
 }
 
-// The steps from first up to end.
-pub data Steps { first: u32, end: u32 } where first < end
+pub fn Course.new(game: Game) -> Course {
+  var places: List<Bloc?> = game.largest_first().reversed().map(bloc => some(bloc))
+  places.grow_to(sheet_blocs, none)
+  for place in 0..inner_blocs { places.swap(place, lane_blocs + place) }
 
-// Divides all of a game's steps into equal parts, which can be walked on different cores.
-pub fn split(game: Game, max_parts: Int) -> List<Steps> {
-  require max_parts.is_power_of_two()
-
-  step_count = 1 << max(game.bloc_count() - lane_blocs, 0)
-  part_count = min(step_count, max_parts)
-  size = step_count / part_count
-  List.filled_by(part_count, part => Steps { first: u32(part * size), end: u32((part + 1) * size) })
-}
-
-pub inline fn each_step(game: Game, steps: Steps, visit: fn(Walk)) {
-  var walk = Walk.at(game, steps.first), step = steps.first
-  loop {
-    visit(walk)
-    step += 1
-    if step == steps.end { break }
-    walk.advance_to(game, step)
+  weights = places.map(place => if place is some(bloc) { game.packed_weights[bloc] } else { 0 })
+  var lane_weights = [u64(0); lane_count], inner_weights = [u64(0); inner_blocs]
+  var outer_weights = [u64(0); 33]
+  for lane in 0..lane_count { lane_weights[lane] = weight_of(weights, u32(lane)) }
+  inner_weights.copy_from(weights[lane_blocs..lane_blocs + inner_blocs])
+  for bit, weight in weights[lane_blocs + inner_blocs..] { outer_weights[bit] = weight }
+  Course {
+    places,
+    empty_word: game.empty_word,
+    guards: game.guards,
+    lane_weights,
+    inner_weights,
+    outer_weights,
   }
 }
 
-pub inline fn Walk.winners(self, game: Game) -> Lanes {
-  guards = game.guards
-  masks.bitmask_x64(lane => is_winning(@words[lane], guards)) & @lanes_in_use
-}
-
-fn Walk.at(game: Game, step: u32) -> Walk {
-  members = gray_code(step) << lane_blocs
-  var words = [u64(0); lane_count], lanes_in_use: Lanes = 0
-  for lane in 0..min(lane_count, 1 << game.bloc_count()) {
-    words[lane] = game.word_of(members | u32(lane))
-    lanes_in_use |= u64(1) << lane
+fn weight_of(weights: [u64], members: u32) -> u64 {
+  var sum: u64 = 0, left = members
+  while left != 0 {
+    sum += weights[left.trailing_zeros()]
+    left &= left - 1
   }
 
-  Walk { members, words, lanes_in_use }
+  sum
 }
 
-inline fn Walk.advance_to(edit self, game: Game, step: u32) {
-  bloc = lane_blocs + changed_bit(step)
-  @members ^= u32(1) << bloc
+// Divides the sheets into equal stretches, which can be walked on different cores.
+pub fn Course.split(self, max_sheets: Int) -> List<Stretch> {
+  require max_sheets.is_power_of_two()
 
-  // A bloc leaves by adding the two's complement of its weight, so these sums are meant to wrap.
-  weight = game.packed_weights[bloc]
-  change = if has_member(@members, bloc) { weight } else { 0 -% weight }
-  for lane in 0..lane_count { @words[lane] = @words[lane] +% change }
+  sheet_count = 1 << (@places.size - sheet_blocs)
+  size = min(sheet_count, max_sheets)
+  List.filled_by(sheet_count / size, i => Stretch {
+    first: u32(i * size),
+    end: u32((i + 1) * size),
+  })
+}
+
+// Passes on each sheet, with the members that all of its coalitions have in the later places.
+pub fn Course.each_sheet(self, stretch: Stretch, visit: fn(u32, Sheet)) {
+  var sheet: Sheet = [0; (1 << sheet_blocs) / 8]
+  var outer = Outer.at(self, stretch.first * sheet_laps)
+  for number in stretch.first..stretch.end {
+    @fill(edit outer, edit sheet)
+    visit(gray_code(u32(number)), sheet)
+  }
+}
+
+// Where the outer blocs are in their Gray code, and the word of those that are members.
+type Outer { lap: u32, word: u64 }
+
+fn Outer.at(course: Course, lap: u32) -> Outer {
+  Outer { lap, word: course.empty_word + weight_of(course.outer_weights, gray_code(lap)) }
+}
+
+inline fn Outer.advance(edit self, course: Course) {
+  @lap += 1
+  bit = changed_bit(@lap)
+
+  // A bloc leaves by adding the two's complement of its weight, so this sum is meant to wrap.
+  weight = course.outer_weights[bit]
+  @word = @word +% (if (u64(gray_code(@lap)) >> bit) & 1 == 1 { weight } else { 0 -% weight })
+}
+
+simd fn Course.fill(self, edit outer: Outer, edit sheet: Sheet) {
+  var now = outer
+  end = now.lap + sheet_laps
+  while now.lap < end {
+    @run_lap(now, 0, edit sheet)
+    now.advance(self)
+
+    // A Gray code is reflected, so this lap starts with the inner blocs as the last one left them.
+    @run_lap(now, lap_steps / 2, edit sheet)
+    now.advance(self)
+  }
+
+  outer = now
+}
+
+// The lanes hold the complement of each word, in which a guard is set until its tally is reached.
+// That makes the mask a test for zero, which is one instruction. So a bloc that joins is
+// subtracted.
+inline fn Course.run_lap(self, outer: Outer, first_members: u32, edit sheet: Sheet) {
+  guards = @guards
+  var words = [u64(0); lane_count]
+  for lane in 0..lane_count { words[lane] = ~(outer.word +% @lane_weights[lane]) }
+  if first_members != 0 {
+    for lane in 0..lane_count { words[lane] = words[lane] -% @inner_weights[inner_blocs - 1] }
+  }
+
+  lap_at = Int(gray_code(outer.lap) % sheet_laps) * lap_steps * 8
+  for step in 0..lap_steps {
+    members = gray_code(u32(step)) ^ first_members
+    if step > 0 {
+      bit = changed_bit(u32(step))
+      weight = @inner_weights[bit]
+      joins = (members >> bit) & 1 == 1
+      for lane in 0..lane_count {
+        words[lane] = if joins { words[lane] -% weight } else { words[lane] +% weight }
+      }
+    }
+
+    for byte in 0..8 {
+      var winners: u8 = 0
+      for k in 0..8 {
+        winners |= if words[8 * byte + k] & guards == 0 { u8(1) << k } else { 0 }
+      }
+
+      sheet[lap_at + 8 * Int(members) + byte] = winners
+    }
+  }
 }

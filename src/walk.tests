@@ -1,46 +1,64 @@
-import ./tallies { Tallies }
+import ./model { Scale, Vote, random_vote }
 
-// Each bloc has different weights, so a wrong bloc gives a wrong word.
-fn game_of(bloc_count: Size) -> Game {
-  weights = List.filled_by(bloc_count, bloc => Tallies(1 << bloc, bloc, 1))
-  Game(weights, Tallies(1, 1, 1)) else panic("these weights fit")
+fn course_of(vote: Vote) -> Course {
+  Course(Game(vote.weights, vote.thresholds) else panic("the test's numbers fit"))
 }
 
-test "every coalition is visited once, with the right tallies" {
-  bloc_count = each(0..=10)
-  game = game_of(bloc_count)
-  var visited = List<Coalition>()
-  for steps in split(game, each(1, 4)) {
-    each_step(game, steps, walk => {
-      for lane in 0..lane_count {
-        if (walk.lanes_in_use >> lane) & 1 == 0 { continue }
-        coalition = walk.members | u32(lane)
-        expect walk.words[lane] == game.word_of(coalition)
-        visited.push(coalition)
-      }
-    })
+// The coalition that has the blocs in these places.
+fn Course.coalition(self, places: Int) -> Int {
+  var members = 0
+  for place, holder in @places {
+    if holder is some(bloc) { members |= ((places >> place) & 1) << bloc }
   }
 
-  expect visited.sorted() == List.filled_by(1 << bloc_count, i => u32(i))
+  members
 }
 
-test "a walk can start anywhere, and changes one bloc at a time" {
-  game = game_of(30)
-  middle = u32(1) << 23
-  var visited = List<Coalition>()
-  each_step(game, Steps { first: middle - 5, end: middle + 5 }, walk => {
-    expect walk.words[63] == game.word_of(walk.members | 63)
-    visited.push(walk.members)
-  })
-
-  expect visited.size == 10
-  for i in 1..visited.size { expect (visited[i - 1] ^ visited[i]).count_ones() == 1 }
-}
-
-test "lanes_with has the lanes whose number has the bloc's bit" {
-  for bloc, lanes in lanes_with {
-    for lane in 0..lane_count {
-      expect ((lanes >> lane) & 1 == 1) == has_member(u32(lane), bloc)
+// 61 has no factor in common with the number of lanes, steps or laps, so this tries each of them.
+fn expect_the_models_outcomes(vote: Vote, course: Course, stretch: Stretch) {
+  course.each_sheet(stretch, (later_members, sheet) => {
+    for k in 0..1 << sheet_blocs by 61 {
+      members = course.coalition((Int(later_members) << sheet_blocs) + k)
+      expect ((sheet[k / 8] >> (k % 8)) & 1 == 1) == vote.wins(members)
     }
+  })
+}
+
+test "every bloc has one place, and every sheet is visited once" {
+  bloc_count = each(0, 1, 15, 16, 17, 19)
+  course = course_of(random_vote(bloc_count, :small, 1))
+  expect course.places.filter_map(holder => holder).sorted()
+    == List.filled_by(bloc_count, bloc => bloc)
+
+  var visited = List<u32>()
+  for stretch in course.split(each(1, 4)) {
+    course.each_sheet(stretch, (later_members, _) => visited.push(later_members))
+  }
+
+  expect visited.sorted() == List.filled_by(1 << max(bloc_count - sheet_blocs, 0), i => u32(i))
+}
+
+type FirstSheet = Int where 0 <= it < (1 << (30 - sheet_blocs)) - 1
+
+test "a walk can start anywhere, and finds the model's winners" (
+  scale: Scale,
+  seed: u64,
+  first: FirstSheet,
+) {
+  vote = random_vote(30, scale, seed)
+  expect_the_models_outcomes(vote, course_of(vote), Stretch {
+    first: u32(first),
+    end: u32(first + 2),
+  })
+}
+
+test "the outer blocs change one at a time, and their word follows" {
+  course = course_of(random_vote(30, :huge, 1))
+  var outer = Outer.at(course, (u32(1) << 18) - 5)
+  for _ in 0..10 {
+    before = gray_code(outer.lap)
+    outer.advance(course)
+    expect (before ^ gray_code(outer.lap)).count_ones() == 1
+    expect outer == Outer.at(course, outer.lap)
   }
 }
