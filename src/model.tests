@@ -55,6 +55,7 @@ pub type BlocCount = Int where 0 <= it <= 10
 pub table Scale | seats: Int      | regions: Int | committees: Int {
   tiny          | 2               | 1            | 1
   small         | 30              | 4            | 3
+  medium        | 100             | 40           | 30
   huge          | 100_000_000_000 | 400          | 20
 }
 

@@ -35,12 +35,7 @@ type Reach {
 
 fn Reach.new(weights: [Amount]) -> Reach {
   // A tail that's short of blocs is filled up with ones of no weight. They can always be spared.
-  var sums = List.filled(subset_count, 0)
-  for bit in 0..max_tail_blocs {
-    weight = weights.get(bit) else 0
-    for subset in 0..1 << bit { sums[(1 << bit) + subset] = sums[subset] + weight }
-  }
-
+  sums = tallies.subset_sums(List.filled_by(max_tail_blocs, bit => weights.get(bit) else 0))
   total = sums[subset_count - 1]
   var amounts = List<Int>()
   if total >= subset_count {

@@ -6,10 +6,12 @@
 // one of them changes between laps. Each new coalition costs one addition and one mask.
 import ./coalitions { Bloc, changed_bit, gray_code }
 import ./game { Game }
+import ./narrow { Narrow }
+import ./tallies { Tallies }
+import ./word { Word, lane_count }
 
 pub const lane_blocs = 6
 pub const inner_blocs = 5
-pub const lane_count = 1 << lane_blocs
 pub const lap_steps = 1 << inner_blocs
 
 // The outcomes are handed over a sheet at a time, and this many outer blocs change within one.
@@ -28,10 +30,22 @@ pub type Course {
   // to fill a sheet, the places that are left over have no bloc, and no weight.
   pub readonly places: List<Bloc?>,
   empty_word: u64,
-  guards: u64,
-  lane_weights: [u64; lane_count],
-  inner_weights: [u64; inner_blocs],
   outer_weights: [u64; 33],
+  words: Words,
+}
+
+// What the lanes hold during a lap.
+type Words = bits8(Narrow<u8>) | bits16(Narrow<u16>) | bits32(Narrow<u32>) | full(Full)
+
+// The lanes hold the complement of the game's word, in which a guard is set until its tally is
+// reached, as in a narrow word. That makes the mask a test for zero, which is one instruction.
+type Full { guards: u64, inner_weights: List<u64>, lane_weights: List<u64> }
+
+inline fn Full.start(self, outer_word: u64) -> [u64; lane_count] {
+  lane_weights = @lane_weights[..lane_count]
+  var words = [u64(0); lane_count]
+  for lane in 0..lane_count { words[lane] = ~(outer_word +% lane_weights[lane]) }
+  words
 }
 
 pub fn Course.new(game: Game) -> Course {
@@ -39,19 +53,30 @@ pub fn Course.new(game: Game) -> Course {
   places.grow_to(sheet_blocs, none)
   for place in 0..inner_blocs { places.swap(place, lane_blocs + place) }
 
-  weights = places.map(place => if place is some(bloc) { game.packed_weights[bloc] } else { 0 })
-  var lane_weights = [u64(0); lane_count], inner_weights = [u64(0); inner_blocs]
+  weights =
+    places.map(place => if place is some(bloc) { game.counted[bloc] } else { Tallies(0, 0, 0) })
   var outer_weights = [u64(0); 33]
-  for lane in 0..lane_count { lane_weights[lane] = weight_of(weights, u32(lane)) }
-  inner_weights.copy_from(weights[lane_blocs..lane_blocs + inner_blocs])
-  for bit, weight in weights[lane_blocs + inner_blocs..] { outer_weights[bit] = weight }
-  Course {
-    places,
-    empty_word: game.empty_word,
-    guards: game.guards,
-    lane_weights,
-    inner_weights,
-    outer_weights,
+  for bit, weight in weights[lane_blocs + inner_blocs..] {
+    outer_weights[bit] = game.layout.pack(weight)
+  }
+
+  words = narrowest(game, weights[..lane_blocs], weights[lane_blocs..lane_blocs + inner_blocs])
+  Course { places, empty_word: game.empty_word, outer_weights, words }
+}
+
+fn narrowest(game: Game, lanes: [Tallies], inner: [Tallies]) -> Words {
+  match narrow.bits_needed(game, lanes, inner) {
+    some(0..=8) => :bits8(Narrow.new<u8>(game, lanes, inner))
+    some(9..=16) => :bits16(Narrow.new<u16>(game, lanes, inner))
+    some(17..=32) => :bits32(Narrow.new<u32>(game, lanes, inner))
+    else => {
+      packed = lanes.map(weight => game.layout.pack(weight))
+      :full(Full {
+        guards: game.guards,
+        inner_weights: inner.map(weight => game.layout.pack(weight)),
+        lane_weights: List.filled_by(lane_count, lane => weight_of(packed, u32(lane))),
+      })
+    }
   }
 }
 
@@ -82,7 +107,13 @@ pub fn Course.each_sheet(self, stretch: Stretch, visit: fn(u32, Sheet)) {
   var sheet: Sheet = [0; (1 << sheet_blocs) / 8]
   var outer = Outer.at(self, stretch.first * sheet_laps)
   for number in stretch.first..stretch.end {
-    @fill(edit outer, edit sheet)
+    match @words {
+      :bits8(words) => @fill_narrow(words, edit outer, edit sheet)
+      :bits16(words) => @fill_narrow(words, edit outer, edit sheet)
+      :bits32(words) => @fill_narrow(words, edit outer, edit sheet)
+      :full(words) => @fill_full(words, edit outer, edit sheet)
+    }
+
     visit(gray_code(u32(number)), sheet)
   }
 }
@@ -103,51 +134,85 @@ inline fn Outer.advance(edit self, course: Course) {
   @word = @word +% (if (u64(gray_code(@lap)) >> bit) & 1 == 1 { weight } else { 0 -% weight })
 }
 
-simd fn Course.fill(self, edit outer: Outer, edit sheet: Sheet) {
+simd fn Course.fill_narrow<W: Word + Plain>(
+  self,
+  words: Narrow<W>,
+  edit outer: Outer,
+  edit sheet: Sheet,
+) {
+  @fill(
+    Inner.new<W>(words.guards, words.inner_weights),
+    word => words.start(word),
+    edit outer,
+    edit sheet,
+  )
+}
+
+simd fn Course.fill_full(self, words: Full, edit outer: Outer, edit sheet: Sheet) {
+  @fill(
+    Inner.new<u64>(words.guards, words.inner_weights),
+    word => words.start(word),
+    edit outer,
+    edit sheet,
+  )
+}
+
+inline fn Course.fill<W: Word + Plain>(
+  self,
+  inner: Inner<W>,
+  start: fn(u64) -> [W; lane_count],
+  edit outer: Outer,
+  edit sheet: Sheet,
+) {
   var now = outer
   end = now.lap + sheet_laps
   while now.lap < end {
-    @run_lap(now, 0, edit sheet)
+    inner.run_lap(start(now.word), now.lap, 0, edit sheet)
     now.advance(self)
 
     // A Gray code is reflected, so this lap starts with the inner blocs as the last one left them.
-    @run_lap(now, lap_steps / 2, edit sheet)
+    inner.run_lap(start(now.word), now.lap, lap_steps / 2, edit sheet)
     now.advance(self)
   }
 
   outer = now
 }
 
-// The lanes hold the complement of each word, in which a guard is set until its tally is reached.
-// That makes the mask a test for zero, which is one instruction. So a bloc that joins is
-// subtracted.
-inline fn Course.run_lap(self, outer: Outer, first_members: u32, edit sheet: Sheet) {
-  guards = @guards
-  var words = [u64(0); lane_count]
-  for lane in 0..lane_count { words[lane] = ~(outer.word +% @lane_weights[lane]) }
+// All that a lap needs, which stays in registers.
+type Inner<W> { guards: W, weights: [W; inner_blocs] }
+
+inline fn Inner.new<W: Word + Plain>(guards: u64, packed: [u64]) -> Inner<W> {
+  var weights = [W.low_bits(0); inner_blocs]
+  for bit in 0..inner_blocs { weights[bit] = W.low_bits(packed[bit]) }
+  Inner { guards: W.low_bits(guards), weights }
+}
+
+// The words count down to their thresholds, so a bloc that joins is subtracted.
+inline fn Inner.run_lap<W: Word + Plain>(
+  self,
+  start: [W; lane_count],
+  lap: u32,
+  first_members: u32,
+  edit sheet: Sheet,
+) {
+  var words = copy start
   if first_members != 0 {
-    for lane in 0..lane_count { words[lane] = words[lane] -% @inner_weights[inner_blocs - 1] }
+    for lane in 0..lane_count { words[lane] = words[lane].minus(@weights[inner_blocs - 1]) }
   }
 
-  lap_at = Int(gray_code(outer.lap) % sheet_laps) * lap_steps * 8
+  lap_at = Int(gray_code(lap) % sheet_laps) * lap_steps * 8
   for step in 0..lap_steps {
     members = gray_code(u32(step)) ^ first_members
     if step > 0 {
       bit = changed_bit(u32(step))
-      weight = @inner_weights[bit]
+      weight = @weights[bit]
       joins = (members >> bit) & 1 == 1
       for lane in 0..lane_count {
-        words[lane] = if joins { words[lane] -% weight } else { words[lane] +% weight }
+        words[lane] = if joins { words[lane].minus(weight) } else { words[lane].plus(weight) }
       }
     }
 
-    for byte in 0..8 {
-      var winners: u8 = 0
-      for k in 0..8 {
-        winners |= if words[8 * byte + k] & guards == 0 { u8(1) << k } else { 0 }
-      }
-
-      sheet[lap_at + 8 * Int(members) + byte] = winners
-    }
+    at = lap_at + 8 * Int(members)
+    W.mark_clear(words, @guards, edit sheet[at..at + 8])
   }
 }

@@ -38,6 +38,41 @@ test "every bloc has one place, and every sheet is visited once" {
   expect visited.sorted() == List.filled_by(1 << max(bloc_count - sheet_blocs, 0), i => u32(i))
 }
 
+fn Course.word_bits(self) -> Int {
+  match @words {
+    :bits8(_) => 8
+    :bits16(_) => 16
+    :bits32(_) => 32
+    :full(_) => 64
+  }
+}
+
+// Five of these blocs have 15, 30, 125 or 255 of a tally, which fill their fields or nearly do.
+test "the word is the narrowest that has room, and a full one still works" {
+  (weight, asked, bits) = each(
+    (Tallies(25, 9, 9), Tallies(1, 0, 0), 8),
+    (Tallies(26, 9, 9), Tallies(1, 0, 0), 16),
+    (Tallies(900, 1, 1), Tallies(0, 1, 1), 8),
+    (Tallies(6, 3, 3), Tallies(1, 1, 1), 16),
+    (Tallies(7, 3, 3), Tallies(1, 1, 1), 32),
+    (Tallies(51, 25, 3), Tallies(1, 1, 1), 32),
+    (Tallies(94, 0, 0), Tallies(1, 0, 0), 64),
+  )
+  needed = each(1, 8, 16, 17)
+  vote = Vote {
+    weights: List.filled(16, weight),
+    thresholds: Tallies(
+      needed * asked.seats * weight.seats,
+      needed * asked.regions * weight.regions,
+      needed * asked.committees * weight.committees,
+    ),
+  }
+
+  course = course_of(vote)
+  expect course.word_bits() == bits
+  expect_the_models_outcomes(vote, course, Stretch { first: 0, end: 1 })
+}
+
 type FirstSheet = Int where 0 <= it < (1 << (30 - sheet_blocs)) - 1
 
 test "a walk can start anywhere, and finds the model's winners" (
