@@ -7,7 +7,7 @@
 // enough for all the blocs together, so nothing ever carries past a guard.
 must not panic
 
-import ./tallies { Amount, Tallies, Tally, word_number_bits }
+import ./tallies { Amount, Tallies, Tally, TallySet, word_number_bits }
 
 type Width = Int where 0 <= it <= word_number_bits
 
@@ -80,6 +80,28 @@ pub inline fn is_winning(word: u64, guards: u64) -> Bool { word & guards == guar
 pub inline fn Layout.shortfall(self, word: u64, tally: Tally) -> Int {
   (at, width) = @field(tally)
   (1 << width) - Int((word >> at) & ((u64(2) << width) - 1))
+}
+
+// Returns the tallies whose guards are set.
+pub inline fn Layout.reached(self, word: u64) -> TallySet {
+  var reached = 0
+  for tally in 0..3 {
+    (at, width) = @field(tally)
+    reached |= Int((word >> (at + width)) & 1) << tally
+  }
+
+  reached
+}
+
+// Returns all the bits of these tallies' fields, with their guards.
+pub fn Layout.field_bits(self, chosen: TallySet) -> u64 {
+  var bits: u64 = 0
+  for tally in 0..3 {
+    (at, width) = @field(tally)
+    if (chosen >> tally) & 1 == 1 { bits |= ((u64(2) << width) - 1) << at }
+  }
+
+  bits
 }
 
 // Returns where a tally's field starts, and its width.

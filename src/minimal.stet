@@ -2,13 +2,18 @@
 //
 // The search decides on one bloc at a time, from the largest down. It turns back when the members
 // already win, or can't win even with all the blocs that are left. The last few blocs are tried in
-// every combination at once (tail.stet).
+// every combination at once (tail.stet). Many different choices leave the same problem for the
+// remaining blocs, so it remembers recent counts.
 import ./audit { is_minimal_winning, wins_with_nobody_to_spare }
-import ./coalitions { Bloc, Coalition }
+import ./coalitions { Coalition }
 import ./game { Game }
-import ./layout { is_winning }
+import ./layout { Layout, is_winning }
+import ./levels { Level, Levels }
 import ./shortlist { Shortlist }
 import ./tail { Tail, max_tail_blocs }
+import ./tallies { TallySet }
+
+const max_memo_bits = 13
 
 pub data Minimal {
   count: Size,
@@ -31,24 +36,6 @@ pub fn find(game: Game, list_size: Size) -> Minimal {
   found
 }
 
-// Bit i is set for the bloc that's decided at level i.
-type Levels = u32
-
-// One bloc's turn in the search.
-type Level {
-  bloc: Bloc,
-  weight: u64,
-  // This bloc and all the later ones, and their weights together.
-  undecided: Coalition,
-  undecided_weight: u64,
-  // The levels whose blocs have at least as much of every tally as this one, including itself.
-  at_least_as_strong: Levels,
-  // Those that are at least as strong as each of the undecided blocs.
-  outweighing_the_undecided: Levels,
-}
-
-type Plan { guards: u64, levels: List<Level>, tail_level: Int, tail: Tail }
-
 // The blocs that have joined so far.
 type Partial {
   members: Coalition,
@@ -56,93 +43,154 @@ type Partial {
   // If the finished coalition can spare any of these members, it can spare one of the watched ones
   // or a later one.
   watched: Levels,
+  // The tallies that would still be reached if any one watched member left. They no longer matter.
+  settled: TallySet,
+}
+
+// All that a count depends on: the unsettled tallies, the watched members and the level, which is
+// the highest bit.
+type Problem { word: u64, watched: Levels }
+
+type Memo { word: u64, watched: Levels, count: u32 }
+
+type Search {
+  layout: Layout,
+  guards: u64,
+  field_bits: [u64; 8],
+  levels: List<Level>,
+  tail_level: Int,
+  tail: Tail,
+  // A problem has one slot here, and takes it from any other. The size is a power of two.
+  memos: List<Memo>,
+  shortlist: Shortlist,
 }
 
 // Tests pass a short tail, so that a small senate has many levels.
 fn search(game: Game, list_size: Size, tail_size: Size) -> Minimal {
-  plan = Plan(game, tail_size)
-  var shortlist = Shortlist(list_size)
-  nobody = Partial { members: 0, word: game.empty_word, watched: 0 }
+  var state = Search(game, list_size, tail_size)
+  nobody = Partial { members: 0, word: game.empty_word, watched: 0, settled: 0 }
   count = if is_winning(nobody.word, game.guards) {
-    plan.count_winner(nobody, edit shortlist)
+    state.count_winner(nobody)
   } else if game.bloc_count() > 0 {
-    plan.count_from(0, nobody, edit shortlist)
+    state.count_from(0, nobody)
   } else {
     0
   }
 
-  Minimal { count, smallest: shortlist.into_list() }
+  Minimal { count, smallest: state.shortlist.into_list() }
 }
 
-fn Plan.new(game: Game, tail_size: Size) -> Plan {
+fn Search.new(game: Game, list_size: Size, tail_size: Size) -> Search {
   require 1 <= tail_size <= max_tail_blocs
 
   order = game.largest_first()
-  var levels = List<Level>(), undecided: Coalition = 0, undecided_weight: u64 = 0
-  var outweighing_the_undecided = u32.max_value()
-  for bloc in reverse order {
-    var at_least_as_strong: Levels = 0
-    for level, other in order {
-      if game.counted[other].covers(game.counted[bloc]) { at_least_as_strong |= u32(1) << level }
+  tail_level = max(order.size - tail_size, 0)
+  var field_bits = [u64(0); 8]
+  for chosen in 0..8 { field_bits[chosen] = game.layout.field_bits(chosen) }
+  Search {
+    layout: game.layout,
+    guards: game.guards,
+    field_bits,
+    levels: levels.in_order(game, order),
+    tail_level,
+    tail: Tail(game, order[tail_level..]),
+    memos: List.filled(1 << min(tail_level, max_memo_bits), Memo { word: 0, watched: 0, count: 0 }),
+    shortlist: Shortlist(list_size),
+  }
+}
+
+// Counts the minimal coalitions that undecided blocs can make of a partial one that doesn't win,
+// and offers those that might make the list.
+simd fn Search.count_from(edit self, at: Int, before: Partial) -> u32 {
+  if not is_winning(before.word + @levels[at].undecided_weight, @guards) { return 0 }
+
+  partial = @simplified(at, before)
+  problem = Problem {
+    word: partial.word | @field_bits[partial.settled],
+    watched: partial.watched | (u32(1) << at),
+  }
+
+  slot = problem.hash() & (@memos.size - 1)
+  memo = @memos[slot]
+  may_list = @may_list(at, partial)
+  if memo.word == problem.word and memo.watched == problem.watched and not may_list {
+    return memo.count
+  }
+
+  count = if at == @tail_level {
+    @count_in_tail(partial, may_list)
+  } else {
+    joined = partial.joined_by(@levels[at], at)
+    with_bloc = if is_winning(joined.word, @guards) {
+      @count_winner(joined)
+    } else {
+      @count_from(at + 1, joined)
     }
 
-    weight = game.packed_weights[bloc]
-    undecided |= u32(1) << bloc
-    undecided_weight += weight
-    outweighing_the_undecided &= at_least_as_strong
-    levels.push(Level {
-      bloc,
-      weight,
-      undecided,
-      undecided_weight,
-      at_least_as_strong,
-      outweighing_the_undecided,
-    })
+    with_bloc + @count_from(at + 1, partial)
   }
 
-  levels.reverse()
-  tail_level = max(order.size - tail_size, 0)
-  Plan { guards: game.guards, levels, tail_level, tail: Tail(game, order[tail_level..]) }
+  @memos[slot] = Memo { word: problem.word, watched: problem.watched, count }
+  count
 }
 
-// Counts the minimal coalitions that undecided blocs can make of a partial one that doesn't win.
-fn Plan.count_from(self, at: Int, partial: Partial, edit shortlist: Shortlist) -> Size {
+inline fn Problem.hash(self) -> Int {
+  Int(
+    (((@word *% 0x9e37_79b9_7f4a_7c15) ^ @watched) *% 0xd6e8_feb8_6659_fd93) >> (64 - max_memo_bits)
+  )
+}
+
+inline fn Partial.joined_by(self, level: Level, at: Int) -> Partial {
+  Partial {
+    members: @members | (u32(1) << level.bloc),
+    word: @word + level.weight,
+    watched: (@watched & ~level.at_least_as_strong[@settled]) | (u32(1) << at),
+    settled: @settled,
+  }
+}
+
+// Stops watching the members that needn't be.
+inline fn Search.simplified(self, at: Int, partial: Partial) -> Partial {
   level = @levels[at]
-  if not is_winning(partial.word + level.undecided_weight, @guards) { return 0 }
 
   // One of the undecided has to join, and a coalition that needs it needs any stronger bloc.
-  watched = partial.watched & ~level.outweighing_the_undecided
-  if at == @tail_level {
-    return @count_in_tail(Partial { ..partial, watched }, edit shortlist)
+  var untested = partial.watched & ~level.outweighing_the_undecided[partial.settled]
+  var watched: Levels = 0, reached_by_all = partial.word
+  while untested != 0 {
+    member = untested.bit_width() - 1
+    untested &= ~@levels[member].at_least_as_strong[partial.settled]
+
+    // If the others can't win without it even with all of the undecided, it's never spare.
+    left_behind = partial.word - @levels[member].weight
+    if is_winning(left_behind + level.undecided_weight, @guards) {
+      watched |= u32(1) << member
+      reached_by_all &= left_behind
+    }
   }
 
-  joined = Partial {
-    members: partial.members | (u32(1) << level.bloc),
-    word: partial.word + level.weight,
-    watched: (watched & ~level.at_least_as_strong) | (u32(1) << at),
-  }
-
-  with_bloc = if is_winning(joined.word, @guards) {
-    @count_winner(joined, edit shortlist)
-  } else {
-    @count_from(at + 1, joined, edit shortlist)
-  }
-
-  with_bloc + @count_from(at + 1, Partial { ..partial, watched }, edit shortlist)
+  Partial { ..partial, watched, settled: @layout.reached(reached_by_all) }
 }
 
-fn Plan.count_winner(self, winner: Partial, edit shortlist: Shortlist) -> Size {
+// Returns false if winning would take too many more members for the list.
+inline fn Search.may_list(self, at: Int, partial: Partial) -> Bool {
+  level = @levels[at]
+  room = @shortlist.most_members(partial.members | level.undecided) - partial.members.count_ones()
+  room > 0
+    and is_winning(partial.word + level.most_from[min(room, level.most_from.size - 1)], @guards)
+}
+
+fn Search.count_winner(edit self, winner: Partial) -> u32 {
   var untested = winner.watched
   while untested != 0 {
     if is_winning(winner.word - @levels[untested.trailing_zeros()].weight, @guards) { return 0 }
     untested &= untested - 1
   }
 
-  _ = shortlist.offer(winner.members)
+  _ = @shortlist.offer(winner.members)
   1
 }
 
-simd fn Plan.count_in_tail(self, partial: Partial, edit shortlist: Shortlist) -> Size {
+simd fn Search.count_in_tail(edit self, partial: Partial, may_list: Bool) -> u32 {
   var subsets = tail.needing_every_bloc(@tail.completing(partial.word)), untested = partial.watched
   while untested != 0 {
     left_behind = partial.word - @levels[untested.trailing_zeros()].weight
@@ -150,10 +198,6 @@ simd fn Plan.count_in_tail(self, partial: Partial, edit shortlist: Shortlist) ->
     untested &= untested - 1
   }
 
-  among = partial.members | @levels[@tail_level].undecided
-  if shortlist.has_room_for(partial.members.count_ones() + 1, among) {
-    @tail.offer(subsets, partial.members, edit shortlist)
-  }
-
-  tail.count(subsets)
+  if may_list { @tail.offer(subsets, partial.members, edit @shortlist) }
+  u32(tail.count(subsets))
 }

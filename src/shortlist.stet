@@ -13,9 +13,9 @@ pub fn Shortlist.new(limit: Size) -> Shortlist {
   Shortlist { limit, candidates: [], cutoff: if limit == 0 { 0 } else { Int.max_value() } }
 }
 
-// Returns false if no coalition of this many or more of these blocs can make the list.
-pub inline fn Shortlist.has_room_for(self, size: Size, among: Coalition) -> Bool {
-  rank_at_size(size, among) < @cutoff
+// No coalition of these blocs can make the list if it has more members than this.
+pub inline fn Shortlist.most_members(self, among: Coalition) -> Int {
+  (@cutoff - 1 - dictionary_rank(among)) >> 32
 }
 
 // Returns false if the coalition is already known not to make the list.
@@ -40,9 +40,9 @@ fn Shortlist.trim(edit self) {
   @candidates.truncate(@limit)
 }
 
-inline fn rank(coalition: Coalition) -> Int { rank_at_size(coalition.count_ones(), coalition) }
-
-// The size is on top. Below it is a 0 for each member, with the first bloc's the most significant.
-inline fn rank_at_size(size: Size, members: Coalition) -> Int {
-  (size << 32) | Int(~members.reverse_bits())
+inline fn rank(coalition: Coalition) -> Int {
+  (coalition.count_ones() << 32) | dictionary_rank(coalition)
 }
+
+// It has a 0 for each member, and the first bloc's is the most significant.
+inline fn dictionary_rank(coalition: Coalition) -> Int { Int(~coalition.reverse_bits()) }

@@ -15,7 +15,7 @@ test "it keeps what sorting them all would" (offers: List<u32>, limit: Limit) {
 test "it has room for whatever it would take" (offers: List<u8>, others: u8, limit: Limit) {
   var shortlist = Shortlist(limit)
   for coalition in offers {
-    has_room = shortlist.has_room_for(coalition.count_ones(), coalition | others)
+    has_room = coalition.count_ones() <= shortlist.most_members(coalition | others)
     if shortlist.offer(coalition) { expect has_room }
   }
 }

@@ -139,7 +139,7 @@ pub inline fn count(subsets: Subsets) -> Int {
 // Offers each subset together with the larger members, in the list's order, until one is refused.
 pub simd fn Tail.offer(self, subsets: Subsets, members: Coalition, edit shortlist: Shortlist) {
   for size in 0..=@blocs.size {
-    if not shortlist.has_room_for(members.count_ones() + size, u32.max_value()) { return }
+    if members.count_ones() + size > shortlist.most_members(u32.max_value()) { return }
     for w in reverse 0..word_count {
       var left = subsets[w] & of_size[size][w]
       while left != 0 {

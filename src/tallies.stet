@@ -16,6 +16,9 @@ pub fn Tallies.new(seats: Amount, regions: Amount, committees: Amount) -> Tallie
 // The position of one of the three: seats, regions or committees.
 pub type Tally = Int where 0 <= it < 3
 
+// Bit i is set for tally i.
+pub type TallySet = Int where 0 <= it < 8
+
 pub inline fn Tallies.at(self, tally: Tally) -> Amount {
   if tally == 0 { @seats } else if tally == 1 { @regions } else { @committees }
 }
