@@ -3,11 +3,12 @@
 // Reads a senate from the named file or standard input, and reports each bloc's power.
 import cli
 import io
+import parallel
 import system
-import ./minimal
-import ./power
+import ./minimal { Minimal }
+import ./power { Power }
 import ./report
-import ./senate { Senate }
+import ./senate { Rule, Senate }
 
 // Reports how often each voting bloc is decisive. The input has up to 30 blocs, and one or more
 // rules. Later rules are compared with the first. Each line gives seats, regions and committees:
@@ -22,19 +23,45 @@ data Options {
 
 Options is cli.Cli { file as "FILE", list as "-l --list N" }
 
-fn print_report(parsed: Senate, list_size: Size, add: fn([u8]) fails io.Error) {
-  powers = parsed.rules.map(rule => power.measure(rule.game))
-  for index, rule in parsed.rules {
-    if index > 0 { add("\n") }
-    add(report.rule_summary(parsed, rule, powers[index]))
+// Rules are worked on in batches, to keep every core busy without holding all of the report. A
+// batch has fewer rules if their lists are long.
+const max_batch_rules = 24
+const max_batch_listed = 1 << 16
 
-    found = minimal.find(rule.game, list_size)
-    add("\n{report.minimal_heading(found)}")
-    for coalition in found.smallest { add(report.coalition_line(parsed, coalition)) }
+const lines_at_a_time = 64
+
+type Findings { power: Power, summary: Text, minimal: Minimal }
+
+fn examine(parsed: Senate, rule: Rule, list_size: Size) -> Findings {
+  game = parsed.game(rule)
+  (found, measured) =
+    parallel.both_complete(() => minimal.find(game, list_size), () => power.measure(game))
+  Findings { summary: report.rule_summary(parsed, rule, measured), power: measured, minimal: found }
+}
+
+fn print_report(parsed: Senate, list_size: Size, add: fn([u8]) fails io.Error) {
+  batch_size = (max_batch_listed / max(list_size, 1)).clamp(1, max_batch_rules)
+  var powers = List<Power>()
+  for batch in parsed.rules.chunks(batch_size) {
+    for findings in take parallel.map(batch, rule => examine(parsed, rule, list_size)) {
+      if not powers.is_empty() { add("\n") }
+      add("{findings.summary}\n{report.minimal_heading(findings.minimal)}")
+      for coalitions in findings.minimal.smallest.chunks(lines_at_a_time) {
+        add(report.coalition_lines(parsed, coalitions))
+      }
+
+      powers.push(findings.power)
+    }
   }
 
-  for later in 1..powers.size {
-    add("\n{report.comparison(parsed, powers, from: 0, to: later)}")
+  for first in 1..powers.size by max_batch_rules {
+    count = min(powers.size - first, max_batch_rules)
+    for shifts in parallel.filled_by(
+      count,
+      i => report.comparison(parsed, powers, from: 0, to: first + i),
+    ) {
+      add("\n{shifts}")
+    }
   }
 }
 

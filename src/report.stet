@@ -1,6 +1,6 @@
 // The text that the command prints.
 import unicode
-import ./coalitions { Coalition, has_member }
+import ./coalitions { Coalition }
 import ./minimal { Minimal }
 import ./percent { Fraction }
 import ./power { Power }
@@ -10,10 +10,10 @@ import ./tallies { Tallies }
 pub fn rule_summary(senate: Senate, rule: Rule, power: Power) -> Text {
   coalition_count = 1 << senate.names.size
   """
-    Rule "{rule.name}" needs {in_words(rule.game.thresholds)}.
+    Rule "{rule.name}" needs {in_words(rule.thresholds)}.
     Winning coalitions: {power.winning.with_commas()} of {coalition_count.with_commas()}
 
-    {power_table(senate, rule, power)}
+    {power_table(senate, power)}
     """
 }
 
@@ -28,16 +28,21 @@ pub fn minimal_heading(found: Minimal) -> Text {
   "Minimal winning coalitions: {found.count.with_commas()}{note}\n"
 }
 
-pub fn coalition_line(senate: Senate, coalition: Coalition) -> Text {
-  if coalition == 0 { return "  (no blocs at all)\n" }
-  var line = "", separator = "  "
-  for bloc, name in senate.names {
-    if not has_member(coalition, bloc) { continue }
-    line.add("{separator}{name}")
-    separator = " + "
+pub fn coalition_lines(senate: Senate, coalitions: [Coalition]) -> Text {
+  var lines = ""
+  for coalition in coalitions {
+    lines.add(if coalition == 0 { "  (no blocs at all)" } else { "  " })
+    var left = coalition
+    while left != 0 {
+      lines.add(senate.names[left.trailing_zeros()])
+      left &= left - 1
+      if left != 0 { lines.add(" + ") }
+    }
+
+    lines.push('\n')
   }
 
-  line + "\n"
+  lines
 }
 
 // Compares two of the senate's rules. There's a Power for each rule.
@@ -68,14 +73,14 @@ fn counted(count: Int, noun: Str) -> Text {
   "{count.with_commas()} {noun}{if count == 1 { "" } else { "s" }}"
 }
 
-fn power_table(senate: Senate, rule: Rule, power: Power) -> Text {
+fn power_table(senate: Senate, power: Power) -> Text {
   coalitions_with_a_bloc = 1 << (senate.names.size - 1)
   var rows: List<List<Text>> = [
     ["Bloc", "Seats", "Regions", "Committees", "Decisive", "How often", "Power"],
   ]
 
   for bloc, name in senate.names {
-    weight = rule.game.weights[bloc]
+    weight = senate.weights[bloc]
     rows.push([
       name,
       weight.seats.with_commas(),

@@ -10,10 +10,18 @@ import ./tallies { Amount, Tallies }
 
 const byte_order_mark = "\u{feff}"
 
-pub data Rule { name: Text, game: Game }
+pub data Rule { name: Text, thresholds: Tallies }
 
-// The blocs' names are in the order of their lines.
-pub type Senate { pub readonly names: List<Text>, pub readonly rules: List<Rule> }
+// The blocs' names and weights are in the order of their lines.
+pub type Senate {
+  pub readonly names: List<Text>,
+  pub readonly weights: List<Tallies>,
+  pub readonly rules: List<Rule>,
+}
+
+pub fn Senate.game(self, rule: Rule) -> Game {
+  Game(@weights, rule.thresholds) else panic("parse refuses a rule that doesn't fit")
+}
 
 pub table Problem | message: Str {
   not_utf8        | "this isn't UTF-8 text"
@@ -55,16 +63,15 @@ pub fn parse(input: [u8]) -> Senate {
   if blocs.is_empty() { fail Refusal { problem: :no_blocs, line_number: none } }
   if rules.is_empty() { fail Refusal { problem: :no_rules, line_number: none } }
   weights = blocs.map(bloc => bloc.tallies)
+  if rules.first_where(rule => Game(weights, rule.tallies) is none) is some(rule) {
+    fail Refusal { problem: :too_wide, line_number: rule.line_number }
+  }
+
   Senate {
     names: blocs.map(bloc => bloc.name),
-    rules: rules.map(rule => packed_rule(rule, weights)),
+    weights,
+    rules: rules.map(rule => Rule { name: rule.name, thresholds: rule.tallies }),
   }
-}
-
-fn packed_rule(entry: Entry, weights: [Tallies]) -> Rule {
-  packed = Game(weights, entry.tallies)
-    else fail Refusal { problem: :too_wide, line_number: entry.line_number }
-  Rule { name: entry.name, game: packed }
 }
 
 // Returns none for a blank line or a comment.

@@ -5,9 +5,8 @@ test "blocs and rules may come in any order, among comments and blank lines" {
     "\u{feff}# note: 1\r\nrule Act 5: 3 0 1\r\n\r\n  bloc\tHill Farmers :30\t2  1 \nbloc Ré: Union: 0 007 0"
   )
   expect senate.names == ["Hill Farmers", "Ré: Union"]
-  expect senate.rules[0].game.weights == [Tallies(30, 2, 1), Tallies(0, 7, 0)]
-  expect senate.rules.map(rule => (rule.name, rule.game.thresholds))
-    == [("Act 5", Tallies(3, 0, 1))]
+  expect senate.weights == [Tallies(30, 2, 1), Tallies(0, 7, 0)]
+  expect senate.rules.map(rule => (rule.name, rule.thresholds)) == [("Act 5", Tallies(3, 0, 1))]
 }
 
 test "a bad line is refused, with its number" {
