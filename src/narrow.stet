@@ -56,7 +56,7 @@ pub fn Narrow.new<W: Word + Plain>(
       continue
     }
 
-    guard = 1 << (bits - 1)
+    guard = u32(1) << (bits - 1)
     lane_sums = tallies.subset_sums(lane_blocs.map(weight => weight.at(tally)))
     starts[tally] = starting_rows<W>(lane_sums, inner_total.at(tally), guard, at)
     guards |= u64(guard) << at
@@ -67,22 +67,31 @@ pub fn Narrow.new<W: Word + Plain>(
   Narrow { guards, inner_weights, layout: game.layout, starts }
 }
 
-fn starting_rows<W: Word + Plain>(
+// A sum of the lane blocs' and inner blocs' amounts of one tally.
+type Small = Int where 0 <= it <= max_rows
+
+simd fn starting_rows<W: Word + Plain>(
   lane_sums: [Int],
-  inner_total: Int,
-  guard: Int,
+  inner_total: Small,
+  guard: u32,
   at: Int,
 ) -> List<[W; lane_count]> {
-  out_of_reach = lane_sums[lane_count - 1] + inner_total + 1
-  List.filled_by(out_of_reach + 1, outer_shortfall => {
-    var row = [W.low_bits(0); lane_count]
-    for lane in 0..lane_count {
-      shortfall = (outer_shortfall - lane_sums[lane]).clamp(0, inner_total + 1)
-      row[lane] = W.low_bits(u64(guard - 1 + shortfall) << at)
-    }
+  require guard > 0, 0 <= at < 32
 
-    row
-  })
+  var sums = [i32(0); lane_count]
+  for lane in 0..lane_count { sums[lane] = i32(Small(lane_sums[lane])) }
+
+  out_of_reach = Small(lane_sums[lane_count - 1]) + inner_total + 1
+  var rows = List.filled(out_of_reach + 1, [W.low_bits(0); lane_count])
+  for outer_shortfall in 0..=out_of_reach {
+    edit row = rows[outer_shortfall]
+    for lane in 0..lane_count {
+      shortfall = min(max(i32(outer_shortfall) - sums[lane], 0), i32(inner_total + 1))
+      row[lane] = W.low_bits((guard - 1 + u32(shortfall)) << at)
+    }
+  }
+
+  rows
 }
 
 // Returns each lane's word without any inner bloc, given the outer blocs' full word.

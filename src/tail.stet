@@ -12,15 +12,16 @@ pub const max_tail_blocs = 11
 const subset_count = 1 << max_tail_blocs
 const word_count = subset_count / 64
 
-// Bit k of word w is for subset 64 * w + k.
+// Bit k of word w is for subset 64 * w + k. A short tail leaves the higher bits clear.
 pub type Subsets = [u64; word_count]
 
-const of_size: List<Subsets> = List.filled_by(max_tail_blocs + 1, size => subsets_of_size(size))
+const not_of_size: List<Subsets> =
+  List.filled_by(max_tail_blocs + 1, size => subsets_not_of_size(size))
 
-fn subsets_of_size(size: Int) -> Subsets {
+fn subsets_not_of_size(size: Int) -> Subsets {
   var subsets: Subsets = [0; word_count]
   for subset in 0..subset_count {
-    if subset.count_ones() == size { subsets[subset / 64] |= u64(1) << (subset % 64) }
+    if subset.count_ones() != size { subsets[subset / 64] |= u64(1) << (subset % 64) }
   }
 
   subsets
@@ -29,23 +30,50 @@ fn subsets_of_size(size: Int) -> Subsets {
 // For one tally, the subsets that reach each amount. No subset reaches the last row.
 type Reach {
   rows: List<Subsets>,
-  // The amount for each row but the last. If it's empty, a row's amount is its position.
-  amounts: List<Int>,
+  // If there is none, the sums are small enough for each amount to have its own row.
+  index: Index?,
 }
 
-fn Reach.new(weights: [Amount]) -> Reach {
-  // A tail that's short of blocs is filled up with ones of no weight. They can always be spared.
-  sums = tallies.subset_sums(List.filled_by(max_tail_blocs, bit => weights.get(bit) else 0))
-  total = sums[subset_count - 1]
-  var amounts = List<Int>()
-  if total >= subset_count {
-    amounts = copy sums
-    amounts.sort_by_int(sum => sum)
-    amounts.dedup()
-  }
+// Finds an amount among large sums. Its top bits choose a bucket, which seldom has more than one.
+type Index {
+  sorted_sums: List<Int>,
+  low_bits: Int where 0 <= it < 64,
+  // Where each bucket's sums start, and where the last bucket's end.
+  starts: List<u16>,
+}
 
-  last_row = if amounts.is_empty() { total + 1 } else { amounts.size }
-  var reach = Reach { rows: List.filled(last_row + 1, [u64(0); word_count]), amounts }
+fn Index.new(sums: [Int]) -> Index {
+  var sorted_sums = copy sums
+  sorted_sums.sort_by_int(sum => sum)
+  sorted_sums.dedup()
+
+  total = sorted_sums[sorted_sums.size - 1]
+  low_bits = u64(total / (4 * sums.size)).bit_width()
+  var starts = List<u16>()
+  for position, sum in sorted_sums { starts.grow_to((sum >> low_bits) + 1, u16(position)) }
+  starts.push(u16(sorted_sums.size))
+  Index { sorted_sums, low_bits, starts }
+}
+
+// Returns how many of the sums are less than the amount.
+inline fn Index.count_below(self, amount: Int) -> Int {
+  require amount >= 0
+
+  bucket = amount >> @low_bits
+  if bucket >= @starts.size - 1 { return @sorted_sums.size }
+
+  first = Int(@starts[bucket])
+  end = Int(@starts[bucket + 1])
+  if end - first <= 1 { return first + Int(@sorted_sums[first] < amount) }
+  first + @sorted_sums[first..end].partition_point(sum => sum < amount)
+}
+
+simd fn Reach.new(weights: [Amount]) -> Reach {
+  sums = tallies.subset_sums(weights)
+  total = sums[sums.size - 1]
+  index = if total >= sums.size { some(Index(sums)) } else { none }
+  last_row = index?.sorted_sums.size else (total + 1)
+  var reach = Reach { rows: List.filled(last_row + 1, [u64(0); word_count]), index }
   for subset, sum in sums {
     row = reach.row_of(sum)
     reach.rows[row][subset / 64] |= u64(1) << (subset % 64)
@@ -59,8 +87,8 @@ fn Reach.new(weights: [Amount]) -> Reach {
 }
 
 inline fn Reach.row_of(self, amount: Int) -> Int {
-  if @amounts.is_empty() { return min(max(amount, 0), @rows.size - 1) }
-  @amounts.partition_point(reached => reached < amount)
+  needed = max(amount, 0)
+  if @index is some(index) { index.count_below(needed) } else { min(needed, @rows.size - 1) }
 }
 
 pub type Tail {
@@ -140,8 +168,11 @@ pub inline fn count(subsets: Subsets) -> Int {
 pub simd fn Tail.offer(self, subsets: Subsets, members: Coalition, edit shortlist: Shortlist) {
   for size in 0..=@blocs.size {
     if members.count_ones() + size > shortlist.most_members(u32.max_value()) { return }
+
+    sized = without(subsets, not_of_size[size])
+    if count(sized) == 0 { continue }
     for w in reverse 0..word_count {
-      var left = subsets[w] & of_size[size][w]
+      var left = sized[w]
       while left != 0 {
         bit = left.bit_width() - 1
         if not shortlist.offer(members | @coalition_of(64 * w + bit)) { return }

@@ -51,10 +51,8 @@ pub simd fn Counter.add(edit self, later_members: u32, sheet: Sheet) {
     for k in 0..8 { total[k] = total[k] +% wins[k] }
   }
 
-  var sum: u64 = 0
-  for k in 0..8 { sum = sum +% total[k] }
-  on_sheet = u32(sum) - @wins.total
-  @wins.total = u32(sum)
+  on_sheet = u32(sum_of(total)) - @wins.total
+  @wins.total += on_sheet
   members = later_members << sheet_blocs
   for place in 0..32 {
     @wins.with_place[place] += if (members >> place) & 1 == 1 { on_sheet } else { 0 }
@@ -107,23 +105,38 @@ inline fn row_at(sheet: Sheet, lap: Int, row: Int) -> Row {
 pub simd fn Counter.finish(self) -> Wins {
   var wins = @wins
   for lap, parts in @lap_wins {
-    credit(edit wins, lap << (lane_blocs + inner_blocs), u32(parts.sum()))
+    credit(edit wins, lap << (lane_blocs + inner_blocs), u32(sum_of(parts)))
   }
 
-  for step in 0..lap_steps {
-    var at_step = 0
-    for plane, row in @planes[step / 8] {
-      lanes = row[step % 8]
-      at_step += lanes.count_ones() << plane
-      for place in 0..lane_blocs {
-        wins.with_place[place] += u32((lanes & in_word_with[place]).count_ones() << plane)
-      }
+  for row, planes in @planes {
+    for k, count in wins_in(planes, u64.max_value()) {
+      credit(edit wins, (8 * row + k) << lane_blocs, u32(count))
     }
 
-    credit(edit wins, step << lane_blocs, u32(at_step))
+    for place, lanes in in_word_with {
+      wins.with_place[place] += u32(sum_of(wins_in(planes, lanes)))
+    }
   }
 
   wins
+}
+
+// Returns the wins in these lanes, at each of a row's steps.
+inline fn wins_in(planes: [Row; plane_count], lanes: u64) -> Row {
+  var wins: Row = [0; 8]
+  for plane in 0..plane_count {
+    for k in 0..8 {
+      wins[k] = wins[k] +% (u64((planes[plane][k] & lanes).count_ones()) << plane)
+    }
+  }
+
+  wins
+}
+
+inline fn sum_of(counts: Row) -> u64 {
+  var sum: u64 = 0
+  for k in 0..8 { sum = sum +% counts[k] }
+  sum
 }
 
 inline fn credit(edit wins: Wins, members: Int, count: u32) {
