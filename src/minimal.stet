@@ -13,7 +13,7 @@ import ./shortlist { Shortlist }
 import ./tail { Tail, max_tail_blocs }
 import ./tallies { TallySet }
 
-const max_memo_bits = 13
+const max_memo_bits = 12
 
 pub data Minimal {
   count: Size,
