@@ -44,3 +44,15 @@ test "in_word_with has the bits whose number has the bloc's bit" {
     for k in 0..64 { expect ((bits >> k) & 1 == 1) == has_member(u32(k), bloc) }
   }
 }
+
+// Sum k is that of the amounts whose bits are set in k.
+pub fn subset_sums(amounts: [Int]) -> List<Int> {
+  var sums = List.filled(1 << amounts.size, 0)
+  for bit, amount in amounts {
+    for subset in 0..1 << bit { sums[(1 << bit) + subset] = sums[subset] + amount }
+  }
+
+  sums
+}
+
+expect subset_sums([1, 10, 5]) == [0, 1, 10, 11, 5, 6, 15, 16]

@@ -56,12 +56,9 @@ fn print_report(parsed: Senate, list_size: Size, add: fn([u8]) fails io.Error) {
 
   for first in 1..powers.size by max_batch_rules {
     count = min(powers.size - first, max_batch_rules)
-    for shifts in parallel.filled_by(
-      count,
-      i => report.comparison(parsed, powers, from: 0, to: first + i),
-    ) {
-      add("\n{shifts}")
-    }
+    comparisons =
+      parallel.filled_by(count, i => report.comparison(parsed, powers, from: 0, to: first + i))
+    for comparison in comparisons { add("\n{comparison}") }
   }
 }
 

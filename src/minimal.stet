@@ -22,7 +22,7 @@ pub data Minimal {
 }
 
 pub fn find(game: Game, list_size: Size) -> Minimal {
-  tested claim every coalition in result.smallest {
+  claim every coalition in result.smallest {
     wins_with_nobody_to_spare(game.weights, game.thresholds, coalition)
   }
 

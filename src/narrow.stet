@@ -6,6 +6,7 @@
 // that the rule doesn't ask for has no field.
 //
 // A field holds its guard bit, less one, plus the shortfall. So its guard is set while it's short.
+import ./coalitions { subset_sums }
 import ./game { Game }
 import ./layout { Layout }
 import ./tallies { Tallies, Tally }
@@ -57,7 +58,7 @@ pub fn Narrow.new<W: Word + Plain>(
     }
 
     guard = u32(1) << (bits - 1)
-    lane_sums = tallies.subset_sums(lane_blocs.map(weight => weight.at(tally)))
+    lane_sums = subset_sums(lane_blocs.map(weight => weight.at(tally)))
     starts[tally] = starting_rows<W>(lane_sums, inner_total.at(tally), guard, at)
     guards |= u64(guard) << at
     for bit, weight in inner { inner_weights[bit] |= u64(weight.at(tally)) << at }
@@ -100,7 +101,7 @@ pub inline fn Narrow.start<W: Word + Plain>(self, outer_word: u64) -> [W; lane_c
   for tally in 0..3 {
     rows = @starts[tally]
     fields = rows[min(max(@layout.shortfall(outer_word, tally), 0), rows.size - 1)]
-    for lane in 0..lane_count { words[lane] = words[lane].plus(fields[lane]) }
+    for lane in 0..lane_count { words[lane] = words[lane].with_bits(fields[lane]) }
   }
 
   words

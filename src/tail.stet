@@ -2,7 +2,7 @@
 //
 // The search for minimal coalitions settles the larger blocs one by one, and leaves the smallest,
 // its tail, to this module. Subset k has the tail's blocs whose bits are set in k.
-import ./coalitions { Bloc, Coalition, in_word_with }
+import ./coalitions { Bloc, Coalition, in_word_with, subset_sums }
 import ./game { Game }
 import ./layout { Layout }
 import ./shortlist { Shortlist }
@@ -69,7 +69,7 @@ inline fn Index.count_below(self, amount: Int) -> Int {
 }
 
 simd fn Reach.new(weights: [Amount]) -> Reach {
-  sums = tallies.subset_sums(weights)
+  sums = subset_sums(weights)
   total = sums[sums.size - 1]
   index = if total >= sums.size { some(Index(sums)) } else { none }
   last_row = index?.sorted_sums.size else (total + 1)
@@ -140,12 +140,12 @@ pub inline fn needing_every_bloc(winners: Subsets) -> Subsets {
 
 // Without one of the first six blocs, a subset is another in the same word, which a shift finds.
 inline fn needing_the_first_six(winners: u64) -> u64 {
-  tested claim every subset in 0..64 {
+  claim every subset in 0..64 {
     has_bit(result, subset)
       == (has_bit(winners, subset) and every bloc in 0..6 {
         if (subset >> bloc) & 1 == 1 { not has_bit(winners, subset - (1 << bloc)) }
       })
-  }
+  } by bits
 
   var needing = winners
   for bloc in 0..6 { needing &= ~((winners <<% (1 << bloc)) & in_word_with[bloc]) }

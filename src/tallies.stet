@@ -43,15 +43,3 @@ pub fn total(weights: [Tallies]) -> Tallies? {
   for weight in weights { sum = try sum.plus(weight) }
   sum
 }
-
-// Sum k is that of the amounts whose bits are set in k.
-pub fn subset_sums(amounts: [Int]) -> List<Int> {
-  var sums = List.filled(1 << amounts.size, 0)
-  for bit, amount in amounts {
-    for subset in 0..1 << bit { sums[(1 << bit) + subset] = sums[subset] + amount }
-  }
-
-  sums
-}
-
-expect subset_sums([1, 10, 5]) == [0, 1, 10, 11, 5, 6, 15, 16]

@@ -30,6 +30,7 @@ pub type Course {
   // to fill a sheet, the places that are left over have no bloc, and no weight.
   pub readonly places: List<Bloc?>,
   empty_word: u64,
+  // The rest are 0, including the one that the step after the last lap asks for.
   outer_weights: [u64; 33],
   words: Words,
 }
@@ -39,12 +40,12 @@ type Words = bits8(Narrow<u8>) | bits16(Narrow<u16>) | bits32(Narrow<u32>) | ful
 
 // The lanes hold the complement of the game's word, in which a guard is set until its tally is
 // reached, as in a narrow word. That makes the mask a test for zero, which is one instruction.
-type Full { guards: u64, inner_weights: List<u64>, lane_weights: List<u64> }
+type Full { guards: u64, inner_weights: List<u64>, lane_changes: List<u64> }
 
 inline fn Full.start(self, outer_word: u64) -> [u64; lane_count] {
-  lane_weights = @lane_weights[..lane_count]
+  lane_changes = @lane_changes[..lane_count]
   var words = [u64(0); lane_count]
-  for lane in 0..lane_count { words[lane] = ~(outer_word +% lane_weights[lane]) }
+  for lane in 0..lane_count { words[lane] = (~outer_word).plus(lane_changes[lane]) }
   words
 }
 
@@ -74,7 +75,7 @@ fn narrowest(game: Game, lanes: [Tallies], inner: [Tallies]) -> Words {
       :full(Full {
         guards: game.guards,
         inner_weights: inner.map(weight => game.layout.pack(weight)),
-        lane_weights: List.filled_by(lane_count, lane => weight_of(packed, u32(lane))),
+        lane_changes: List.filled_by(lane_count, lane => 0 -% weight_of(packed, u32(lane))),
       })
     }
   }
@@ -140,21 +141,13 @@ simd fn Course.fill_narrow<W: Word + Plain>(
   edit outer: Outer,
   edit sheet: Sheet,
 ) {
-  @fill(
-    Inner.new<W>(words.guards, words.inner_weights),
-    word => words.start(word),
-    edit outer,
-    edit sheet,
-  )
+  inner = Inner.new<W>(words.guards, words.inner_weights)
+  @fill(inner, word => words.start(word), edit outer, edit sheet)
 }
 
 simd fn Course.fill_full(self, words: Full, edit outer: Outer, edit sheet: Sheet) {
-  @fill(
-    Inner.new<u64>(words.guards, words.inner_weights),
-    word => words.start(word),
-    edit outer,
-    edit sheet,
-  )
+  inner = Inner.new<u64>(words.guards, words.inner_weights)
+  @fill(inner, word => words.start(word), edit outer, edit sheet)
 }
 
 inline fn Course.fill<W: Word + Plain>(
@@ -178,16 +171,20 @@ inline fn Course.fill<W: Word + Plain>(
   outer = now
 }
 
-// All that a lap needs, which stays in registers.
-type Inner<W> { guards: W, weights: [W; inner_blocs] }
+// All that a lap needs, which stays in registers. The words count down to their thresholds, so a
+// bloc joins by adding the two's complement of its weight, and leaves by adding the weight.
+type Inner<W> { guards: W, joining: [W; inner_blocs], leaving: [W; inner_blocs] }
 
 inline fn Inner.new<W: Word + Plain>(guards: u64, packed: [u64]) -> Inner<W> {
-  var weights = [W.low_bits(0); inner_blocs]
-  for bit in 0..inner_blocs { weights[bit] = W.low_bits(packed[bit]) }
-  Inner { guards: W.low_bits(guards), weights }
+  var joining = [W.low_bits(0); inner_blocs], leaving = [W.low_bits(0); inner_blocs]
+  for bit, weight in packed[..inner_blocs] {
+    joining[bit] = W.low_bits(0 -% weight)
+    leaving[bit] = W.low_bits(weight)
+  }
+
+  Inner { guards: W.low_bits(guards), joining, leaving }
 }
 
-// The words count down to their thresholds, so a bloc that joins is subtracted.
 inline fn Inner.run_lap<W: Word + Plain>(
   self,
   start: [W; lane_count],
@@ -197,7 +194,7 @@ inline fn Inner.run_lap<W: Word + Plain>(
 ) {
   var words = copy start
   if first_members != 0 {
-    for lane in 0..lane_count { words[lane] = words[lane].minus(@weights[inner_blocs - 1]) }
+    for lane in 0..lane_count { words[lane] = words[lane].plus(@joining[inner_blocs - 1]) }
   }
 
   lap_at = Int(gray_code(lap) % sheet_laps) * lap_steps * 8
@@ -205,11 +202,8 @@ inline fn Inner.run_lap<W: Word + Plain>(
     members = gray_code(u32(step)) ^ first_members
     if step > 0 {
       bit = changed_bit(u32(step))
-      weight = @weights[bit]
-      joins = (members >> bit) & 1 == 1
-      for lane in 0..lane_count {
-        words[lane] = if joins { words[lane].minus(weight) } else { words[lane].plus(weight) }
-      }
+      change = if (members >> bit) & 1 == 1 { @joining[bit] } else { @leaving[bit] }
+      for lane in 0..lane_count { words[lane] = words[lane].plus(change) }
     }
 
     at = lap_at + 8 * Int(members)

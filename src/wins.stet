@@ -41,17 +41,17 @@ pub fn Counter.new() -> Counter {
 pub simd fn Counter.add(edit self, later_members: u32, sheet: Sheet) {
   var total: Row = [0; 8]
   for lap in 0..sheet_laps {
-    var wins = @lap_wins[lap]
+    var wins: Row = [0; 8]
     for row in 0..lap_rows {
       winners = row_at(sheet, lap, row)
-      for k in 0..8 { wins[k] = wins[k] +% u64(winners[k].count_ones()) }
+      for k in 0..8 { wins[k] += u64(winners[k].count_ones()) }
     }
 
-    @lap_wins[lap] = wins
-    for k in 0..8 { total[k] = total[k] +% wins[k] }
+    for k in 0..8 { @lap_wins[lap][k] += wins[k] }
+    for k in 0..8 { total[k] += wins[k] }
   }
 
-  on_sheet = u32(sum_of(total)) - @wins.total
+  on_sheet = u32(sum_of(total))
   @wins.total += on_sheet
   members = later_members << sheet_blocs
   for place in 0..32 {
@@ -126,7 +126,7 @@ inline fn wins_in(planes: [Row; plane_count], lanes: u64) -> Row {
   var wins: Row = [0; 8]
   for plane in 0..plane_count {
     for k in 0..8 {
-      wins[k] = wins[k] +% (u64((planes[plane][k] & lanes).count_ones()) << plane)
+      wins[k] += u64((planes[plane][k] & lanes).count_ones()) << plane
     }
   }
 
@@ -135,7 +135,7 @@ inline fn wins_in(planes: [Row; plane_count], lanes: u64) -> Row {
 
 inline fn sum_of(counts: Row) -> u64 {
   var sum: u64 = 0
-  for k in 0..8 { sum = sum +% counts[k] }
+  for k in 0..8 { sum += counts[k] }
   sum
 }
 

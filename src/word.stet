@@ -3,11 +3,12 @@ import masks
 
 pub const lane_count = 64
 
-// Sums wrap, since a word holds a complement (see walk.stet).
 pub trait Word {
   low_bits(number: u64) -> Self
+
+  // The sum is meant to wrap, since a weight is taken away by adding its two's complement.
   plus(self, other: Self) -> Self
-  minus(self, other: Self) -> Self
+  with_bits(self, other: Self) -> Self
 
   // Stores a bit for each lane, which is set if its word has none of the guards. The masks are
   // stored a vector at a time, because joining them first would take longer than finding them.
@@ -17,7 +18,7 @@ pub trait Word {
 pub u8 is Word {
   inline fn low_bits(number: u64) -> u8 { u8.wrap(number) }
   inline fn plus(self, other: u8) -> u8 { self +% other }
-  inline fn minus(self, other: u8) -> u8 { self -% other }
+  inline fn with_bits(self, other: u8) -> u8 { self | other }
   inline fn mark_clear(words: [u8; lane_count], guards: u8, edit marks: [u8]) {
     marks.store_le64(0, masks.bitmask_x64(lane => words[lane] & guards == 0))
   }
@@ -26,7 +27,7 @@ pub u8 is Word {
 pub u16 is Word {
   inline fn low_bits(number: u64) -> u16 { u16.wrap(number) }
   inline fn plus(self, other: u16) -> u16 { self +% other }
-  inline fn minus(self, other: u16) -> u16 { self -% other }
+  inline fn with_bits(self, other: u16) -> u16 { self | other }
   inline fn mark_clear(words: [u16; lane_count], guards: u16, edit marks: [u8]) {
     for i in 0..2 {
       marks.store_le32(4 * i, masks.bitmask_x32(lane => words[32 * i + lane] & guards == 0))
@@ -37,7 +38,7 @@ pub u16 is Word {
 pub u32 is Word {
   inline fn low_bits(number: u64) -> u32 { u32.wrap(number) }
   inline fn plus(self, other: u32) -> u32 { self +% other }
-  inline fn minus(self, other: u32) -> u32 { self -% other }
+  inline fn with_bits(self, other: u32) -> u32 { self | other }
   inline fn mark_clear(words: [u32; lane_count], guards: u32, edit marks: [u8]) {
     for i in 0..4 {
       marks.store_le16(2 * i, masks.bitmask_x16(lane => words[16 * i + lane] & guards == 0))
@@ -48,7 +49,7 @@ pub u32 is Word {
 pub u64 is Word {
   inline fn low_bits(number: u64) -> u64 { number }
   inline fn plus(self, other: u64) -> u64 { self +% other }
-  inline fn minus(self, other: u64) -> u64 { self -% other }
+  inline fn with_bits(self, other: u64) -> u64 { self | other }
   inline fn mark_clear(words: [u64; lane_count], guards: u64, edit marks: [u8]) {
     for i in 0..8 {
       var clear: u8 = 0

@@ -38,7 +38,8 @@ DIGESTS = {
 for listed, digest in DIGESTS.items():
     start = time.monotonic()
     command = [os.environ["PROGRAM"], "--list", str(listed)]
-    report = subprocess.run(command, input=SENATE.read_bytes(), capture_output=True, check=True).stdout
+    run = subprocess.run(command, input=SENATE.read_bytes(), capture_output=True, check=True)
+    report = run.stdout
     print(f"--list {listed}: {time.monotonic() - start:.3f} s")
 
     counts = [int(n.replace(b",", b"")) for n in re.findall(rb"coalitions: ([\d,]+)", report)]
