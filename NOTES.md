@@ -5,6 +5,10 @@
   addition, so each bloc has a number of each, and a coalition has the sum of its members' numbers.
 - **What does a proposed rule shift influence from?** The spec gives nothing to compare it with. So
   a file may have several rules for the same blocs, and each later one is compared with the first.
+- **Does "visits every coalition" allow skipping those whose outcome is already known?** Taken as no
+  for measuring power: each coalition of each rule is tested by its own mask, even where a whole run
+  of them is sure to win or lose. Skipping those would be faster. The spec names no method for
+  finding the minimal winning coalitions, so that search does skip.
 
 ## Rules that must always hold
 1. A coalition wins exactly when it reaches all three thresholds. One tally never spills into

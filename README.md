@@ -60,27 +60,41 @@ The exit code is 1 for a mistake in the input, 2 for a wrong option or a file th
 and 101 if the report couldn't be written.
 
 ## Speed
-Each core runs 64 Gray code walks side by side in vector lanes (src/walk.stet). A step costs each
-lane one addition and one mask (src/layout.stet). On four cores, a rule for 30 blocs, which have
-1,073,741,824 coalitions, takes 0.15 to 1 second. A long list takes longer: all 155 million minimal
-coalitions of 30 equal blocs took about 100 seconds and 1.2 GB.
+Power is measured by visiting every coalition. Each core runs 64 Gray code walks side by side in
+vector lanes (src/walk.stet), and a step costs each lane one addition and one mask. For 32 steps at
+a time only five small blocs change, so their guarded fields usually fit in a word of 8 or 16 bits
+(src/narrow.stet). That word is set up again from the full one (src/layout.stet) whenever a larger
+bloc changes. The minimal coalitions come from a separate search (src/minimal.stet).
+
+These times are for four cores with AVX-512. With only AVX2, they're about three times as long. A
+senate of 30 blocs has 1,073,741,824 coalitions.
+
+| Input | Time | Memory |
+|-|-|-|
+| examples/thirty.txt, which has 30 blocs and 12 rules | 0.05 s | 3.0 MB |
+| The same, with `--list 1000` | 0.05 s | 3.4 MB |
+| The same blocs, with 600 rules | 2.6 s | 3.8 MB |
+| 12 rules for 30 blocs that have millions of seats, and so need the full word | 0.2 s | 8 MB |
+| Listing all 155 million minimal coalitions of 30 equal blocs | 30 s | 610 MB |
 
 ## What's proved, and what's tested
 Proved:
 - A layout has room for any tallies up to the totals that it was made for, and numbers are refused a
   layout only if none has room for them.
-- For tallies that fit, one addition updates all three, and the mask passes exactly when all three
-  thresholds are reached.
+- In the full 64-bit word, for tallies that fit, one addition updates all three, and the mask passes
+  exactly when all three thresholds are reached. The words in the walk's lanes, which are narrower
+  or are that word's complement, are only tested.
 - The Gray code changes one bit at each step, never repeats a code, and needs only n bits for its
   first 2^n steps.
-- The shifts that compare one lane with another find exactly the winning lanes that need all of
-  their members among the first six blocs.
+- Given which of the 64 combinations of six blocs win, the search's shifts find exactly the winners
+  that need all of their members among those six.
 
 Checked on every run: before a coalition is listed, plain sums confirm that it wins, and that it
 loses when any one member leaves. That check is proved to mean just that, and the program would stop
 if it failed.
 
-Only tested: the walk that puts those pieces together, and so that the counts are exact, that
-identical blocs get identical counts, that `powerless` is right, and that no minimal coalition is
-missed. So are reading the input and printing the report. The tests compare the program with a slow
-model on small senates, and with counts from binomials on 30 blocs.
+Only tested: the walk, the counting of its winners and the search, and so that the counts are exact,
+that identical blocs get identical counts, that `powerless` is right, and that no minimal coalition
+is missed. So are reading the input and printing the report. The tests compare the program with a
+slow model on small senates. On 30 blocs, they compare it with counts from binomials, and with the
+report that its first version printed for examples/thirty.txt.
