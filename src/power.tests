@@ -28,9 +28,17 @@ test "the counts are the model's when there are several sheets" {
 
 // With 16 blocs, a twin may be a lane bloc, an inner one or an outer one.
 test "blocs with identical weights get identical counts" (scale: Scale, seed: u64) {
-  half = random_vote(8, scale, seed)
-  decisive = power_of(Vote { ..half, weights: half.weights + half.weights }).decisive
+  // Drawn for 16 blocs, so that twice the first eight still fit in the word.
+  vote = random_vote(16, scale, seed)
+  half = vote.weights[..8]
+  decisive = power_of(Vote { ..vote, weights: half + half }).decisive
   expect decisive[..8] == decisive[8..]
+}
+
+test "eight huge blocs that fit in the word are refused when their twins take it past 61 bits" {
+  half = random_vote(8, :huge, 10111542092461995460)
+  expect Game(half.weights, half.thresholds) is not none
+  expect Game(half.weights + half.weights, half.thresholds) is none
 }
 
 test "Luxembourg had no power in the Council of Ministers of 1958" {
