@@ -4,7 +4,7 @@
 // already win, or can't win even with all the blocs that are left. The last few blocs are tried in
 // every combination at once (tail.stet). Many different choices leave the same problem for the
 // remaining blocs, so it remembers recent counts.
-import ./audit { is_minimal_winning, wins_with_nobody_to_spare }
+import ./audit { is_minimal_winning }
 import ./coalitions { Coalition }
 import ./game { Game }
 import ./layout { Layout, is_winning }
@@ -12,6 +12,7 @@ import ./levels { Level, Levels }
 import ./shortlist { Shortlist }
 import ./tail { Tail, max_tail_blocs }
 import ./tallies { TallySet }
+import ./voting { wins_with_nobody_to_spare }
 
 const max_memo_bits = 12
 

@@ -1,0 +1,62 @@
+// What the spec's words mean, for claims to use. Nothing here runs, so it's all plain sums and
+// counts, with no packed word and no shortcut. A coalition is a number with a bit for each member.
+import ./tallies { Tallies }
+
+pub spec fn is_member(coalition: Int, bloc: Int) -> Bool {
+  0 <= coalition < 1 << 32 and 0 <= bloc < 32 and (u32(coalition) >> bloc) & 1 == 1
+}
+
+// Three tallies of any size or sign.
+pub spec data Held { seats: Int = 0, regions: Int = 0, committees: Int = 0 }
+
+pub spec fn exact(tallies: Tallies) -> Held {
+  Held { seats: tallies.seats, regions: tallies.regions, committees: tallies.committees }
+}
+
+pub spec fn Held.plus(self, other: Held) -> Held {
+  Held {
+    seats: @seats + other.seats,
+    regions: @regions + other.regions,
+    committees: @committees + other.committees,
+  }
+}
+
+pub spec fn Held.reaches(self, needed: Held) -> Bool {
+  @seats >= needed.seats and @regions >= needed.regions and @committees >= needed.committees
+}
+
+// What the members hold together.
+pub spec fn held(weights: [Tallies], coalition: Int) -> Held {
+  claim result.reaches(Held {})
+
+  last = weights.last() else return Held {}
+  bloc = weights.size - 1
+  others = held(weights[..bloc], coalition)
+  if is_member(coalition, bloc) { others.plus(exact(last)) } else { others }
+}
+
+pub spec fn wins(weights: [Tallies], thresholds: Tallies, coalition: Int) -> Bool {
+  held(weights, coalition).reaches(exact(thresholds))
+}
+
+// The coalition wins with this member, and loses without it.
+pub spec fn is_decisive(
+  weights: [Tallies],
+  thresholds: Tallies,
+  coalition: Int,
+  bloc: Int,
+) -> Bool {
+  is_member(coalition, bloc)
+    and wins(weights, thresholds, coalition)
+    and not wins(weights, thresholds, coalition - (1 << bloc))
+}
+
+pub spec fn wins_with_nobody_to_spare(
+  weights: [Tallies],
+  thresholds: Tallies,
+  coalition: Int,
+) -> Bool {
+  wins(weights, thresholds, coalition) and every bloc in 0..weights.size {
+    if is_member(coalition, bloc) { is_decisive(weights, thresholds, coalition, bloc) }
+  }
+}
