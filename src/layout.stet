@@ -5,9 +5,12 @@
 // Each field starts at the value of its guard bit, less its threshold. So the addition that brings
 // a tally up to its threshold carries into the guard, and one mask tests all three. A field is wide
 // enough for all the blocs together, so nothing ever carries past a guard.
+part proofs/layout
+
 must not panic
 
 import ./tallies { Amount, Tallies, Tally, TallySet, word_number_bits }
+import ./voting { Held, exact }
 
 type Width = Int where 0 <= it <= word_number_bits
 
@@ -47,6 +50,7 @@ pub fn Layout.holds(self, tallies: Tallies) -> Bool {
 // Returns the number to add to a word when a bloc with these weights joins.
 pub fn Layout.pack(self, tallies: Tallies) -> u64 {
   require @holds(tallies)
+  claim result == @packed(exact(tallies))
 
   u64(tallies.seats)
     + (u64(tallies.regions) << @regions_at())
@@ -70,6 +74,7 @@ pub fn Layout.guards(self) -> u64 {
 // Returns the word of the coalition that has no members.
 pub fn Layout.empty_word(self, thresholds: Tallies) -> u64 {
   require @holds(thresholds)
+  claim result == @word(thresholds, Held {})
 
   @guards() - @pack(thresholds)
 }
@@ -122,6 +127,52 @@ spec fn Layout.joined(self, seats: Int, regions: Int, committees: Int) -> Int {
   seats + (regions << @regions_at()) + (committees << @committees_at())
 }
 
+pub spec fn Layout.has_room(self, sum: Held) -> Bool {
+  0 <= sum.seats < 1 << @seat_bits
+    and 0 <= sum.regions < 1 << @region_bits
+    and 0 <= sum.committees < 1 << @committee_bits
+}
+
+pub spec fn Layout.packed(self, sum: Held) -> Int {
+  opaque
+
+  claim if sum == Held {} { result == 0 }
+
+  @joined(sum.seats, sum.regions, sum.committees)
+}
+
+// The word of a coalition that holds this much.
+pub spec fn Layout.word(self, thresholds: Tallies, sum: Held) -> Int {
+  @guards() - @packed(exact(thresholds)) + @packed(sum)
+}
+
+pub proof fn packed_sums_add_up(layout: Layout, a: Held, b: Held) {
+  claim layout.packed(a) + layout.packed(b) == layout.packed(a.plus(b))
+}
+
+// Each way to read a word gives the truth about the tallies in it.
+pub proof fn word_shows_its_tallies(layout: Layout, thresholds: Tallies, sum: Held) {
+  require layout.holds(thresholds), layout.has_room(sum)
+
+  spec word = layout.word(thresholds, sum)
+  claim 0 <= word < 1 << 64
+  claim is_winning(u64(word), layout.guards()) == sum.reaches(exact(thresholds))
+  claim every tally in 0..3 {
+    layout.shortfall(u64(word), tally) == thresholds.at(tally) - sum.at(tally)
+  }
+
+  seats = (1 << layout.seat_bits) - thresholds.seats + sum.seats
+  regions = (1 << layout.region_bits) - thresholds.regions + sum.regions
+  committees = (1 << layout.committee_bits) - thresholds.committees + sum.committees
+  prove word == layout.joined(seats, regions, committees) by {
+    unfold layout.packed(sum)
+    unfold layout.packed(exact(thresholds))
+  }
+
+  guards_show_their_fields(layout, seats, regions, committees)
+  fields_read_back(layout, u64(word), seats, regions, committees)
+}
+
 pub proof fn one_addition_updates_every_tally(
   layout: Layout,
   a: Tallies,
@@ -148,56 +199,4 @@ pub proof fn one_mask_tests_every_threshold(layout: Layout, thresholds: Tallies,
   prove layout.guards() - layout.pack(thresholds) + layout.pack(tallies)
     == layout.joined(seats, regions, committees)
   guards_show_their_fields(layout, seats, regions, committees)
-}
-
-proof fn guards_show_their_fields(layout: Layout, seats: Int, regions: Int, committees: Int) {
-  require 0 <= seats < 2 << layout.seat_bits
-  require 0 <= regions < 2 << layout.region_bits
-  require 0 <= committees < 2 << layout.committee_bits
-  claim 0 <= layout.joined(seats, regions, committees) < 1 << 64
-  claim is_winning(u64(layout.joined(seats, regions, committees)), layout.guards())
-    == (seats >= 1 << layout.seat_bits
-      and regions >= 1 << layout.region_bits
-      and committees >= 1 << layout.committee_bits)
-
-  regions_at = layout.regions_at()
-  committees_at = layout.committees_at()
-  below_committees = seats + (regions << regions_at)
-  above_seats = regions + (committees << (layout.region_bits + 1))
-  stays_below(seats, regions, regions_at, layout.region_bits)
-  stays_below(below_committees, committees, committees_at, layout.committee_bits)
-  word = u64(layout.joined(seats, regions, committees))
-  guard_shows_its_field(word, 0, seats, above_seats, 0, layout.seat_bits)
-  guard_shows_its_field(word, seats, regions, committees, regions_at, layout.region_bits)
-  guard_shows_its_field(word, below_committees, committees, 0, committees_at, layout.committee_bits)
-  mask_tests_each_guard(
-    word,
-    layout.seat_bits,
-    regions_at + layout.region_bits,
-    committees_at + layout.committee_bits,
-  )
-}
-
-proof fn stays_below(below: Int, field: Int, at: Int, width: Int) {
-  require 0 <= at, 0 <= width, at + width < 64
-  require 0 <= below < 1 << at, 0 <= field < 2 << width
-  claim below + (field << at) < 1 << (at + width + 1)
-}
-
-proof fn guard_shows_its_field(word: u64, below: Int, field: Int, above: Int, at: Int, width: Int) {
-  require 0 <= at, 0 <= width, at + width < 64
-  require 0 <= below < 1 << at, 0 <= field < 2 << width, 0 <= above
-  require word == below + (field << at) + (above << (at + width + 1))
-  claim has_bit(word, at + width) == (field >= 1 << width)
-}
-
-proof fn mask_tests_each_guard(word: u64, a: Int, b: Int, c: Int) {
-  require 0 <= a < b < c < 64
-  claim is_winning(word, (u64(1) << a) | (u64(1) << b) | (u64(1) << c))
-    == (has_bit(word, a) and has_bit(word, b) and has_bit(word, c))
-}
-
-proof fn distinct_bits_add_up(a: Int, b: Int, c: Int) {
-  require 0 <= a < b < c < 64
-  claim (u64(1) << a) | (u64(1) << b) | (u64(1) << c) == (1 << a) + (1 << b) + (1 << c)
 }

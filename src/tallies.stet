@@ -1,4 +1,5 @@
 // The three things that a vote counts, as plain numbers.
+import ./voting { exact, held_by_all }
 
 // A word has 64 bits, and three of them are guards.
 pub const word_number_bits = 61
@@ -39,7 +40,20 @@ pub fn Tallies.covers(self, other: Tallies) -> Bool {
 
 // Returns none if a sum is too large to be an Amount.
 pub fn total(weights: [Tallies]) -> Tallies? {
+  spec all = held_by_all(weights)
+  claim if result is some(found) {
+    exact(found) == all
+  } else {
+    max(all.seats, max(all.regions, all.committees)) >= 1 << word_number_bits
+  }
+
   var sum = Tallies(0, 0, 0)
-  for weight in weights { sum = try sum.plus(weight) }
+  for done, weight in weights {
+    invariant exact(sum) == held_by_all(weights[..done])
+
+    prove all.reaches(held_by_all(weights[..done + 1]))
+    sum = try sum.plus(weight)
+  }
+
   sum
 }

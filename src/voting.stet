@@ -25,6 +25,21 @@ pub spec fn Held.reaches(self, needed: Held) -> Bool {
   @seats >= needed.seats and @regions >= needed.regions and @committees >= needed.committees
 }
 
+pub spec fn Held.at(self, tally: Int) -> Int {
+  if tally == 0 { @seats } else if tally == 1 { @regions } else { @committees }
+}
+
+// What all the blocs hold together.
+pub spec fn held_by_all(weights: [Tallies]) -> Held {
+  claim result.reaches(Held {})
+
+  Held {
+    seats: weights.sum(weight => weight.seats),
+    regions: weights.sum(weight => weight.regions),
+    committees: weights.sum(weight => weight.committees),
+  }
+}
+
 // What the members hold together.
 pub spec fn held(weights: [Tallies], coalition: Int) -> Held {
   claim result.reaches(Held {})

@@ -1,6 +1,6 @@
 // How a coalition's members, and what they hold, follow from arithmetic on its number.
 import ../tallies { Tallies }
-import ../voting { Held, exact, held, is_member }
+import ../voting { exact, held, held_by_all, is_member }
 
 pub proof fn leaving_clears_one_bit(coalition: Int, bloc: Int, other: Int) {
   require is_member(coalition, bloc)
@@ -18,5 +18,13 @@ pub proof fn leaving_subtracts(weights: [Tallies], coalition: Int, bloc: Int) {
   if weights.size > 0 {
     leaving_clears_one_bit(coalition, bloc, weights.size - 1)
     leaving_subtracts(weights[..weights.size - 1], coalition, bloc)
+  }
+}
+
+pub proof fn nobody_holds_more_than_all(weights: [Tallies], coalition: Int) {
+  claim held_by_all(weights).reaches(held(weights, coalition))
+
+  if weights.size > 0 {
+    nobody_holds_more_than_all(weights[..weights.size - 1], coalition)
   }
 }
