@@ -1,5 +1,6 @@
 // What the spec's words mean, for claims to use. Nothing here runs, so it's all plain sums and
 // counts, with no packed word and no shortcut. A coalition is a number with a bit for each member.
+import ./proofs/counting { same_weights_same_count }
 import ./tallies { Tallies }
 
 pub spec fn is_member(coalition: Int, bloc: Int) -> Bool {
@@ -18,6 +19,14 @@ pub spec fn Held.plus(self, other: Held) -> Held {
     seats: @seats + other.seats,
     regions: @regions + other.regions,
     committees: @committees + other.committees,
+  }
+}
+
+pub spec fn Held.minus(self, other: Held) -> Held {
+  Held {
+    seats: @seats - other.seats,
+    regions: @regions - other.regions,
+    committees: @committees - other.committees,
   }
 }
 
@@ -74,4 +83,34 @@ pub spec fn wins_with_nobody_to_spare(
   wins(weights, thresholds, coalition) and every bloc in 0..weights.size {
     if is_member(coalition, bloc) { is_decisive(weights, thresholds, coalition, bloc) }
   }
+}
+
+pub spec fn winning_count(weights: [Tallies], thresholds: Tallies) -> Int {
+  range_list(0, 1 << weights.size).count(coalition => wins(weights, thresholds, coalition))
+}
+
+pub spec fn decisive_count(weights: [Tallies], thresholds: Tallies, bloc: Int) -> Int {
+  range_list(0, 1 << weights.size)
+    .count(coalition => is_decisive(weights, thresholds, coalition, bloc))
+}
+
+// Every coalition that has this bloc would do just the same without it.
+pub spec fn changes_no_outcome(weights: [Tallies], thresholds: Tallies, bloc: Int) -> Bool {
+  every coalition in 0..1 << weights.size {
+    if is_member(coalition, bloc) {
+      wins(weights, thresholds, coalition) == wins(weights, thresholds, coalition - (1 << bloc))
+    }
+  }
+}
+
+pub proof fn identical_blocs_have_identical_counts(
+  weights: [Tallies],
+  thresholds: Tallies,
+  a: Int,
+  b: Int,
+) {
+  require weights.size <= 30, 0 <= a < weights.size, 0 <= b < weights.size, weights[a] == weights[b]
+  claim decisive_count(weights, thresholds, a) == decisive_count(weights, thresholds, b)
+
+  same_weights_same_count(weights, a, weights, b, thresholds)
 }
