@@ -1,4 +1,5 @@
 // Sets of blocs, and the Gray code that visits them all by changing one bloc at a time.
+import ./proofs/members { highest_bit_is_a_member, leaving_subtracts_an_amount, members_sum }
 
 pub const max_blocs = 30
 
@@ -47,9 +48,21 @@ test "in_word_with has the bits whose number has the bloc's bit" {
 
 // Sum k is that of the amounts whose bits are set in k.
 pub fn subset_sums(amounts: [Int]) -> List<Int> {
+  require amounts.size <= max_blocs
+  claim result.size == 1 << amounts.size
+  claim every k, sum in result { sum == members_sum(amounts, k) }
+
   var sums = List.filled(1 << amounts.size, 0)
   for bit, amount in amounts {
-    for subset in 0..1 << bit { sums[(1 << bit) + subset] = sums[subset] + amount }
+    invariant every k in 0..1 << bit { sums[k] == members_sum(amounts, k) }
+
+    for subset in 0..1 << bit {
+      invariant every k in 0..(1 << bit) + subset { sums[k] == members_sum(amounts, k) }
+
+      proof highest_bit_is_a_member(subset, bit)
+      proof leaving_subtracts_an_amount(amounts, (1 << bit) + subset, bit)
+      sums[(1 << bit) + subset] = sums[subset] + amount
+    }
   }
 
   sums

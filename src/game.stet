@@ -1,9 +1,9 @@
 // The blocs' weights under one rule, both as plain numbers and packed into words.
 import ./coalitions { Bloc, max_blocs }
 import ./layout { Layout, is_winning, packed_sums_add_up, word_shows_its_tallies }
-import ./proofs/members { nobody_holds_more_than_all }
+import ./proofs/members { members_sum, nobody_holds_more_than_all }
 import ./tallies { Tallies }
-import ./voting { Held, exact, held, held_by_all, is_member, wins }
+import ./voting { Held, exact, held, held_by_all, wins }
 
 pub type Game {
   pub readonly weights: List<Tallies>,
@@ -28,6 +28,10 @@ pub spec fn asked_for(weight: Tallies, thresholds: Tallies) -> Tallies {
     regions: if thresholds.regions == 0 { 0 } else { weight.regions },
     committees: if thresholds.committees == 0 { 0 } else { weight.committees },
   }
+}
+
+pub spec fn has_only_asked_tallies(weights: [Tallies], thresholds: Tallies) -> Bool {
+  every weight in weights { weight == asked_for(weight, thresholds) }
 }
 
 // Returns none if the tallies don't fit in one word.
@@ -67,8 +71,12 @@ pub fn Game.bloc_count(self) -> Int { @weights.size }
 
 // Orders the blocs by their shares of the tallies that count. The order only affects speed.
 pub fn Game.largest_first(self) -> List<Bloc> {
+  claim is_permutation(result, range_list(0, @weights.size))
+
   totals = tallies.total(@counted) else panic("the totals fit in the word")
-  List.filled_by(@bloc_count(), bloc => Bloc(bloc)).sorted_by(bloc => {
+  blocs = List.filled_by(@bloc_count(), bloc => Bloc(bloc))
+  prove blocs == range_list(0, @weights.size)
+  blocs.sorted_by(bloc => {
     var share = 0.0
     for tally in 0..3 {
       share += F64(@counted[bloc].at(tally)) / F64(totals.at(tally) + 1)
@@ -78,17 +86,10 @@ pub fn Game.largest_first(self) -> List<Bloc> {
   })
 }
 
-// The sum of the members' packed weights.
-pub spec fn packed_sum(packed: [u64], coalition: Int) -> Int {
-  last = packed.last() else return 0
-  bloc = packed.size - 1
-  packed_sum(packed[..bloc], coalition) + if is_member(coalition, bloc) { Int(last) } else { 0 }
-}
-
 // Add any coalition's packed weights to a game's empty word. The sum fits, the mask passes exactly
 // if the coalition wins on the weights that were entered, and the shortfalls are its own.
 pub proof fn words_decide_every_coalition(game: Game, coalition: Int) {
-  spec word = game.empty_word + packed_sum(game.packed_weights, coalition)
+  spec word = game.empty_word + members_sum(game.packed_weights, coalition)
   claim 0 <= word < 1 << 64
   claim is_winning(u64(word), game.guards) == wins(game.weights, game.thresholds, coalition)
   claim every tally in 0..3 {
@@ -111,7 +112,7 @@ pub proof fn packed_weights_add_up(
 ) {
   require packed.size == weights.size
   require every bloc, weight in weights { packed[bloc] == layout.packed(exact(weight)) }
-  claim packed_sum(packed, coalition) == layout.packed(held(weights, coalition))
+  claim members_sum(packed, coalition) == layout.packed(held(weights, coalition))
 
   if weights.size > 0 {
     last = weights.size - 1

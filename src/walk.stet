@@ -4,11 +4,20 @@
 // often, and a lap is the 32 steps that try every combination of them. Six are the lane blocs,
 // which never change: lane k has those whose bits are set in k. The rest are the outer blocs, and
 // one of them changes between laps. Each new coalition costs one addition and one mask.
+part proofs/walk
+
 import ./coalitions { Bloc, changed_bit, gray_code }
-import ./game { Game }
-import ./narrow { Narrow }
+import ./game { Game, has_only_asked_tallies, packed_weights_add_up }
+import ./layout { packed_sums_add_up, word_shows_its_tallies }
+import ./narrow { Narrow, narrow_word_decides }
+import ./proofs/members { leaving_subtracts_a_word, lowest_bit_is_a_member, members_sum }
+import ./proofs/places {
+  every_bloc_has_a_place, placed, places_in_order, placing_keeps_the_totals,
+  swapping_keeps_the_holders,
+}
 import ./tallies { Tallies }
-import ./word { Word, lane_count }
+import ./voting { exact, held, wins }
+import ./word { Word, lane_count, lane_wins, wrapped }
 
 pub const lane_blocs = 6
 pub const inner_blocs = 5
@@ -43,6 +52,8 @@ type Words = bits8(Narrow<u8>) | bits16(Narrow<u16>) | bits32(Narrow<u32>) | ful
 type Full { guards: u64, inner_weights: List<u64>, lane_changes: List<u64> }
 
 inline fn Full.start(self, outer_word: u64) -> [u64; lane_count] {
+  claim every lane in 0..lane_count { result[lane] == @start_of(outer_word, lane) }
+
   lane_changes = @lane_changes[..lane_count]
   var words = [u64(0); lane_count]
   for lane in 0..lane_count { words[lane] = (~outer_word).plus(lane_changes[lane]) }
@@ -50,28 +61,83 @@ inline fn Full.start(self, outer_word: u64) -> [u64; lane_count] {
 }
 
 pub fn Course.new(game: Game) -> Course {
-  var places: List<Bloc?> = game.largest_first().reversed().map(bloc => some(bloc))
+  claim is_permutation(result.places, places_in_order(game.weights.size))
+
+  // Rule 1, for the words that the walk uses. Bit i of a coalition is for the bloc in place i.
+  claim every coalition in 0..1 << result.places.size {
+    result.passes(coalition)
+      == wins(placed(game.counted, result.places), game.thresholds, coalition)
+  }
+
+  order = game.largest_first().reversed()
+  var places: List<Bloc?> = order.map(bloc => some(bloc))
   places.grow_to(sheet_blocs, none)
-  for place in 0..inner_blocs { places.swap(place, lane_blocs + place) }
+  proof every_bloc_has_a_place(order, places, game.weights.size)
+  for place in 0..inner_blocs {
+    invariant is_permutation(places, places_in_order(game.weights.size))
+
+    spec before = places
+    places.swap(place, lane_blocs + place)
+    proof swapping_keeps_the_holders(before, places, place, lane_blocs + place, game.weights.size)
+  }
 
   weights =
     places.map(place => if place is some(bloc) { game.counted[bloc] } else { Tallies(0, 0, 0) })
+  prove weights == placed(game.counted, places)
+  proof placing_keeps_the_totals(game.counted, places)
   var outer_weights = [u64(0); 33]
   for bit, weight in weights[lane_blocs + inner_blocs..] {
+    invariant every done in 0..33 {
+      outer_weights[done]
+        == if done < bit {
+          game.layout.packed(exact(weights[lane_blocs + inner_blocs + done]))
+        } else {
+          0
+        }
+    }
+
     outer_weights[bit] = game.layout.pack(weight)
   }
 
   words = narrowest(game, weights[..lane_blocs], weights[lane_blocs..lane_blocs + inner_blocs])
-  Course { places, empty_word: game.empty_word, outer_weights, words }
+  course = Course { places, empty_word: game.empty_word, outer_weights, words }
+  prove every coalition in 0..1 << weights.size {
+    course.passes(coalition) == wins(weights, game.thresholds, coalition)
+  } by {
+    course_decides(course, game, weights, coalition)
+  }
+
+  course
+}
+
+// Whether the mask passes in the word that the walk has for a coalition of places.
+pub spec fn Course.passes(self, coalition: Int) -> Bool {
+  opaque
+
+  step = coalition / lane_count
+  @words.pass(@outer_word(step / lap_steps), coalition % lane_count, step % lap_steps)
+}
+
+spec fn Course.outer_word(self, members: Int) -> u64 {
+  wrapped<u64>(@empty_word + members_sum(@outer_weights, members))
 }
 
 fn narrowest(game: Game, lanes: [Tallies], inner: [Tallies]) -> Words {
+  proved require lanes.size == lane_blocs and has_only_asked_tallies(inner, game.thresholds)
+  claim result.are_for(game, lanes, inner)
+
   match narrow.bits_needed(game, lanes, inner) {
     some(0..=8) => :bits8(Narrow.new<u8>(game, lanes, inner))
     some(9..=16) => :bits16(Narrow.new<u16>(game, lanes, inner))
     some(17..=32) => :bits32(Narrow.new<u32>(game, lanes, inner))
     else => {
       packed = lanes.map(weight => game.layout.pack(weight))
+      prove every lane in 0..lane_count {
+        members_sum(packed, lane) == game.layout.packed(held(lanes, lane))
+      } by {
+        packed_weights_add_up(game.layout, lanes, packed, lane)
+      }
+
       :full(Full {
         guards: game.guards,
         inner_weights: inner.map(weight => game.layout.pack(weight)),
@@ -82,8 +148,14 @@ fn narrowest(game: Game, lanes: [Tallies], inner: [Tallies]) -> Words {
 }
 
 fn weight_of(weights: [u64], members: u32) -> u64 {
+  claim result == members_sum(weights, members)
+
   var sum: u64 = 0, left = members
   while left != 0 {
+    invariant sum + members_sum(weights, left) == members_sum(weights, members)
+
+    proof lowest_bit_is_a_member(left)
+    proof leaving_subtracts_a_word(weights, left, left.trailing_zeros())
     sum += weights[left.trailing_zeros()]
     left &= left - 1
   }

@@ -1,10 +1,14 @@
 // The sizes of word that a walk can use. A vector holds twice as many words of each smaller size.
 import masks
+import ./proofs/members { members_sum }
 
 pub const lane_count = 64
 
 pub trait Word {
   low_bits(number: u64) -> Self
+
+  // Only claims use this.
+  widened(self) -> u64
 
   // The sum is meant to wrap, since a weight is taken away by adding its two's complement.
   plus(self, other: Self) -> Self
@@ -17,6 +21,7 @@ pub trait Word {
 
 pub u8 is Word {
   inline fn low_bits(number: u64) -> u8 { u8.wrap(number) }
+  inline fn widened(self) -> u64 { self }
   inline fn plus(self, other: u8) -> u8 { self +% other }
   inline fn with_bits(self, other: u8) -> u8 { self | other }
   inline fn mark_clear(words: [u8; lane_count], guards: u8, edit marks: [u8]) {
@@ -26,6 +31,7 @@ pub u8 is Word {
 
 pub u16 is Word {
   inline fn low_bits(number: u64) -> u16 { u16.wrap(number) }
+  inline fn widened(self) -> u64 { self }
   inline fn plus(self, other: u16) -> u16 { self +% other }
   inline fn with_bits(self, other: u16) -> u16 { self | other }
   inline fn mark_clear(words: [u16; lane_count], guards: u16, edit marks: [u8]) {
@@ -37,6 +43,7 @@ pub u16 is Word {
 
 pub u32 is Word {
   inline fn low_bits(number: u64) -> u32 { u32.wrap(number) }
+  inline fn widened(self) -> u64 { self }
   inline fn plus(self, other: u32) -> u32 { self +% other }
   inline fn with_bits(self, other: u32) -> u32 { self | other }
   inline fn mark_clear(words: [u32; lane_count], guards: u32, edit marks: [u8]) {
@@ -48,6 +55,7 @@ pub u32 is Word {
 
 pub u64 is Word {
   inline fn low_bits(number: u64) -> u64 { number }
+  inline fn widened(self) -> u64 { self }
   inline fn plus(self, other: u64) -> u64 { self +% other }
   inline fn with_bits(self, other: u64) -> u64 { self | other }
   inline fn mark_clear(words: [u64; lane_count], guards: u64, edit marks: [u8]) {
@@ -60,4 +68,24 @@ pub u64 is Word {
       marks[i] = clear
     }
   }
+}
+
+// The word that has a number's low bits.
+pub spec fn wrapped<W: Word + Plain>(number: Int) -> W {
+  W.low_bits(u64(number.floor_mod(1 << 64)))
+}
+
+// Whether a lane's mask passes, once these inner blocs have joined the word that it started with.
+pub spec fn lane_wins<W: Word + Plain>(
+  start: Int,
+  guards: u64,
+  inner_weights: [u64],
+  members: Int,
+) -> Bool {
+  wrapped<W>(start - members_sum(inner_weights, members)).widened() & guards == 0
+}
+
+pub proof fn small_numbers_are_kept<W: Word + Plain>(number: Int) {
+  require 0 <= number <= wrapped<W>(-1).widened()
+  claim wrapped<W>(number).widened() == number
 }

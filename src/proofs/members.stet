@@ -1,5 +1,5 @@
 // How a coalition's members, and what they hold, follow from arithmetic on its number.
-import ../tallies { Tallies }
+import ../tallies { Tallies, Tally }
 import ../voting { exact, held, held_by_all, is_member }
 
 pub proof fn leaving_clears_one_bit(coalition: Int, bloc: Int, other: Int) {
@@ -79,4 +79,78 @@ pub proof fn first_bloc_is_the_lowest_bit(weights: [Tallies], coalition: Int, bl
   held_splits(weights, coalition % 2, coalition / 2, 1)
   members_split(coalition % 2, coalition / 2, 1, bloc)
   unfold held(weights[..1], coalition % 2) 2
+}
+
+// The sum of the members' amounts, such as their packed weights.
+pub spec fn members_sum(amounts: [Int], coalition: Int) -> Int {
+  claim if coalition == 0 { result == 0 }
+
+  if amounts.size == 0 { return 0 }
+  bloc = amounts.size - 1
+  members_sum(amounts[..bloc], coalition)
+    + if is_member(coalition, bloc) { amounts[bloc] } else { 0 }
+}
+
+pub proof fn leaving_subtracts_an_amount(amounts: [Int], coalition: Int, bloc: Int) {
+  require is_member(coalition, bloc)
+  claim members_sum(amounts, coalition)
+    == members_sum(amounts, coalition - (1 << bloc))
+      + (if bloc < amounts.size { amounts[bloc] } else { 0 })
+
+  if amounts.size > 0 {
+    leaving_clears_one_bit(coalition, bloc, amounts.size - 1)
+    leaving_subtracts_an_amount(amounts[..amounts.size - 1], coalition, bloc)
+  }
+}
+
+pub proof fn leaving_subtracts_a_word(words: [u64], coalition: Int, bloc: Int) {
+  require is_member(coalition, bloc)
+  claim members_sum(words, coalition)
+    == members_sum(words, coalition - (1 << bloc))
+      + (if bloc < words.size { words[bloc] } else { 0 })
+
+  if words.size > 0 {
+    leaving_clears_one_bit(coalition, bloc, words.size - 1)
+    leaving_subtracts_a_word(words[..words.size - 1], coalition, bloc)
+  }
+}
+
+pub proof fn one_tally_adds_up(weights: [Tallies], tally: Tally, amounts: [Int], coalition: Int) {
+  require amounts.size == weights.size,
+    every bloc, weight in weights { amounts[bloc] == weight.at(tally) }
+  claim members_sum(amounts, coalition) == held(weights, coalition).at(tally)
+
+  if weights.size > 0 {
+    last = weights.size - 1
+    one_tally_adds_up(weights[..last], tally, amounts[..last], coalition)
+  }
+}
+
+pub proof fn highest_bit_is_a_member(low: Int, bloc: Int) {
+  require 0 <= bloc <= 30, 0 <= low < 1 << bloc
+  claim is_member((1 << bloc) + low, bloc)
+
+  members_split(low, 1, bloc, bloc)
+}
+
+pub proof fn everyone_holds_all(weights: [Tallies], coalition: Int) {
+  require every bloc in 0..weights.size { is_member(coalition, bloc) }
+  claim held(weights, coalition) == held_by_all(weights)
+
+  if weights.size > 0 { everyone_holds_all(weights[..weights.size - 1], coalition) }
+}
+
+pub proof fn lowest_bit_is_a_member(coalition: u32) {
+  require coalition != 0
+  claim is_member(coalition, coalition.trailing_zeros()) by bits
+  claim coalition & (coalition - 1) == coalition - (1 << coalition.trailing_zeros()) by bits
+}
+
+pub proof fn trailing_zeros_add_nothing(amounts: [Int], used: Int, coalition: Int) {
+  require 0 <= used <= amounts.size, every bloc in used..amounts.size { amounts[bloc] == 0 }
+  claim members_sum(amounts, coalition) == members_sum(amounts[..used], coalition)
+
+  if amounts.size > used {
+    trailing_zeros_add_nothing(amounts[..amounts.size - 1], used, coalition)
+  }
 }
