@@ -46,6 +46,7 @@ pub type Narrow<W> {
   // lane. The last row is for any amount that's out of reach.
   starts: [List<[W; lane_count]>; 3],
 }
+  claim every rows in @starts { rows.size > 0 }
 
 // W has to have the bits that `bits_needed` gave.
 pub fn Narrow.new<W: Word + Plain>(

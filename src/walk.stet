@@ -17,7 +17,9 @@ import ./proofs/places {
 }
 import ./tallies { Tallies }
 import ./voting { exact, held, wins }
-import ./word { Word, lane_count, lane_wins, wrapped }
+import ./word {
+  Word, is_marked, lane_count, lane_wins, only_low_guards_matter, wrapped, wrapped_sums_add_up,
+}
 
 pub const lane_blocs = 6
 pub const inner_blocs = 5
@@ -43,6 +45,7 @@ pub type Course {
   outer_weights: [u64; 33],
   words: Words,
 }
+  claim @words.inner_weights().size == inner_blocs
 
 // What the lanes hold during a lap.
 type Words = bits8(Narrow<u8>) | bits16(Narrow<u16>) | bits32(Narrow<u32>) | full(Full)
@@ -50,6 +53,7 @@ type Words = bits8(Narrow<u8>) | bits16(Narrow<u16>) | bits32(Narrow<u32>) | ful
 // The lanes hold the complement of the game's word, in which a guard is set until its tally is
 // reached, as in a narrow word. That makes the mask a test for zero, which is one instruction.
 type Full { guards: u64, inner_weights: List<u64>, lane_changes: List<u64> }
+  claim @lane_changes.size == lane_count
 
 inline fn Full.start(self, outer_word: u64) -> [u64; lane_count] {
   claim every lane in 0..lane_count { result[lane] == @start_of(outer_word, lane) }
@@ -123,8 +127,9 @@ spec fn Course.outer_word(self, members: Int) -> u64 {
 }
 
 fn narrowest(game: Game, lanes: [Tallies], inner: [Tallies]) -> Words {
-  proved require lanes.size == lane_blocs and has_only_asked_tallies(inner, game.thresholds)
-  claim result.are_for(game, lanes, inner)
+  proved require lanes.size == lane_blocs and inner.size == inner_blocs
+  proved require has_only_asked_tallies(inner, game.thresholds)
+  claim result.are_for(game, lanes, inner) and result.inner_weights().size == inner_blocs
 
   match narrow.bits_needed(game, lanes, inner) {
     some(0..=8) => :bits8(Narrow.new<u8>(game, lanes, inner))
@@ -180,14 +185,29 @@ pub fn Course.each_sheet(self, stretch: Stretch, visit: fn(u32, Sheet)) {
   var sheet: Sheet = [0; (1 << sheet_blocs) / 8]
   var outer = Outer.at(self, stretch.first * sheet_laps)
   for number in stretch.first..stretch.end {
-    match @words {
-      :bits8(words) => @fill_narrow(words, edit outer, edit sheet)
-      :bits16(words) => @fill_narrow(words, edit outer, edit sheet)
-      :bits32(words) => @fill_narrow(words, edit outer, edit sheet)
-      :full(words) => @fill_full(words, edit outer, edit sheet)
-    }
+    invariant outer.lap == number * sheet_laps and outer.is_on(self)
 
+    @next_sheet(edit outer, edit sheet)
     visit(gray_code(u32(number)), sheet)
+  }
+}
+
+// The sheet has the mask's answer for each coalition that has these members in the later places.
+pub spec fn Course.is_sheet_for(self, later_members: Int, sheet: Sheet) -> Bool {
+  every k in 0..1 << sheet_blocs {
+    is_marked(sheet, k) == @passes((later_members << sheet_blocs) + k)
+  }
+}
+
+inline fn Course.next_sheet(self, edit outer: Outer, edit sheet: Sheet) {
+  proved require outer.starts_a_sheet(self)
+  claim @has_walked(old outer, outer, sheet)
+
+  match @words {
+    :bits8(words) => @fill_narrow(words, edit outer, edit sheet)
+    :bits16(words) => @fill_narrow(words, edit outer, edit sheet)
+    :bits32(words) => @fill_narrow(words, edit outer, edit sheet)
+    :full(words) => @fill_full(words, edit outer, edit sheet)
   }
 }
 
@@ -195,11 +215,17 @@ pub fn Course.each_sheet(self, stretch: Stretch, visit: fn(u32, Sheet)) {
 type Outer { lap: u32, word: u64 }
 
 fn Outer.at(course: Course, lap: u32) -> Outer {
+  claim result.lap == lap and result.is_on(course)
+
   Outer { lap, word: course.empty_word + weight_of(course.outer_weights, gray_code(lap)) }
 }
 
 inline fn Outer.advance(edit self, course: Course) {
+  proved require @is_on(course)
+  claim @lap == old @lap + 1 and @is_on(course)
+
   @lap += 1
+  proof step_changes_one_weight(course.outer_weights, @lap, 0)
   bit = changed_bit(@lap)
 
   // A bloc leaves by adding the two's complement of its weight, so this sum is meant to wrap.
@@ -213,11 +239,30 @@ simd fn Course.fill_narrow<W: Word + Plain>(
   edit outer: Outer,
   edit sheet: Sheet,
 ) {
+  proved require outer.starts_a_sheet(self)
+  proved require every word: u64 {
+    every lane in 0..lane_count {
+      @words.start_from<W>(
+        word,
+        lane,
+        words.start_of(word, lane, 3),
+        words.guards,
+        words.inner_weights,
+      )
+    }
+  }
+
+  proved require words.inner_weights.size == inner_blocs
+  claim @has_walked(old outer, outer, sheet)
+
   inner = Inner.new<W>(words.guards, words.inner_weights)
   @fill(inner, word => words.start(word), edit outer, edit sheet)
 }
 
 simd fn Course.fill_full(self, words: Full, edit outer: Outer, edit sheet: Sheet) {
+  proved require outer.starts_a_sheet(self), @words == :full(words)
+  claim @has_walked(old outer, outer, sheet)
+
   inner = Inner.new<u64>(words.guards, words.inner_weights)
   @fill(inner, word => words.start(word), edit outer, edit sheet)
 }
@@ -229,14 +274,32 @@ inline fn Course.fill<W: Word + Plain>(
   edit outer: Outer,
   edit sheet: Sheet,
 ) {
+  proved require outer.starts_a_sheet(self)
+  proved require every word: u64 {
+    if start(word) returns words {
+      every lane in 0..lane_count {
+        @words.start_from<W>(word, lane, words[lane].widened(), inner.full_guards, inner.packed)
+      }
+    }
+  }
+
+  claim @has_walked(old outer, outer, sheet)
+
   var now = outer
   end = now.lap + sheet_laps
   while now.lap < end {
+    invariant outer.lap <= now.lap <= end and now.lap % 2 == 0 and now.is_on(self)
+    invariant @has_laps(outer.lap, now.lap, sheet)
+
+    spec before = sheet
     inner.run_lap(start(now.word), now.lap, 0, edit sheet)
+    proof one_more_lap(self, inner, start(now.word), outer.lap, now, before, sheet)
     now.advance(self)
 
     // A Gray code is reflected, so this lap starts with the inner blocs as the last one left them.
+    spec between = sheet
     inner.run_lap(start(now.word), now.lap, lap_steps / 2, edit sheet)
+    proof one_more_lap(self, inner, start(now.word), outer.lap, now, between, sheet)
     now.advance(self)
   }
 
@@ -245,16 +308,35 @@ inline fn Course.fill<W: Word + Plain>(
 
 // All that a lap needs, which stays in registers. The words count down to their thresholds, so a
 // bloc joins by adding the two's complement of its weight, and leaves by adding the weight.
-type Inner<W> { guards: W, joining: [W; inner_blocs], leaving: [W; inner_blocs] }
+type Inner<W: Word + Plain> {
+  guards: W,
+  joining: [W; inner_blocs],
+  leaving: [W; inner_blocs],
+  full_guards: ProofOnly<u64>,
+  packed: ProofOnly<List<u64>>,
+}
+  claim identical(@guards, W.low_bits(@full_guards))
+  claim @packed.size == inner_blocs and every bit, weight in @packed {
+    identical(@joining[bit], wrapped<W>(-weight)) and identical(@leaving[bit], wrapped<W>(weight))
+  }
 
 inline fn Inner.new<W: Word + Plain>(guards: u64, packed: [u64]) -> Inner<W> {
+  proved require packed.size == inner_blocs
+  claim result.full_guards == guards and result.packed == packed
+
   var joining = [W.low_bits(0); inner_blocs], leaving = [W.low_bits(0); inner_blocs]
   for bit, weight in packed[..inner_blocs] {
     joining[bit] = W.low_bits(0 -% weight)
     leaving[bit] = W.low_bits(weight)
   }
 
-  Inner { guards: W.low_bits(guards), joining, leaving }
+  Inner {
+    guards: W.low_bits(guards),
+    joining,
+    leaving,
+    full_guards: proof_only(guards),
+    packed: proof_only(packed),
+  }
 }
 
 inline fn Inner.run_lap<W: Word + Plain>(
@@ -264,21 +346,42 @@ inline fn Inner.run_lap<W: Word + Plain>(
   first_members: u32,
   edit sheet: Sheet,
 ) {
+  proved require first_members == 0 or first_members == lap_steps / 2
+  claim @has_run(start, lap, old sheet, sheet)
+
   var words = copy start
+  prove @are_words_for(start, 0, words)
   if first_members != 0 {
     for lane in 0..lane_count { words[lane] = words[lane].plus(@joining[inner_blocs - 1]) }
+    proof leaving_subtracts_a_word(@packed, first_members, inner_blocs - 1)
+    proof words_follow(self, start, 0, start, first_members, words)
   }
 
   lap_at = Int(gray_code(lap) % sheet_laps) * lap_steps * 8
   for step in 0..lap_steps {
+    invariant @are_words_for(start, gray_code(u32(max(step - 1, 0))) ^ first_members, words)
+    invariant @has_steps(start, lap, first_members, step, old sheet, sheet)
+
     members = gray_code(u32(step)) ^ first_members
     if step > 0 {
       bit = changed_bit(u32(step))
       change = if (members >> bit) & 1 == 1 { @joining[bit] } else { @leaving[bit] }
+      spec earlier = words
       for lane in 0..lane_count { words[lane] = words[lane].plus(change) }
+      proof step_changes_one_weight(@packed, u32(step), first_members)
+      proof words_follow(
+        self,
+        start,
+        gray_code(u32(step - 1)) ^ first_members,
+        earlier,
+        members,
+        words,
+      )
     }
 
     at = lap_at + 8 * Int(members)
+    spec before = sheet
     W.mark_clear(words, @guards, edit sheet[at..at + 8])
+    proof one_more_step(self, start, lap, first_members, step, words, old sheet, before, sheet)
   }
 }
