@@ -85,17 +85,23 @@ pub spec fn wins_with_nobody_to_spare(
   }
 }
 
-pub spec fn winning_count(weights: [Tallies], thresholds: Tallies) -> Int {
+pub spec fn count_winning(weights: [Tallies], thresholds: Tallies) -> Int {
+  opaque
+
   range_list(0, 1 << weights.size).count(coalition => wins(weights, thresholds, coalition))
 }
 
-pub spec fn decisive_count(weights: [Tallies], thresholds: Tallies, bloc: Int) -> Int {
+pub spec fn count_decisive(weights: [Tallies], thresholds: Tallies, bloc: Int) -> Int {
+  opaque
+
   range_list(0, 1 << weights.size)
     .count(coalition => is_decisive(weights, thresholds, coalition, bloc))
 }
 
 // Every coalition that has this bloc would do just the same without it.
 pub spec fn changes_no_outcome(weights: [Tallies], thresholds: Tallies, bloc: Int) -> Bool {
+  opaque
+
   every coalition in 0..1 << weights.size {
     if is_member(coalition, bloc) {
       wins(weights, thresholds, coalition) == wins(weights, thresholds, coalition - (1 << bloc))
@@ -110,7 +116,7 @@ pub proof fn identical_blocs_have_identical_counts(
   b: Int,
 ) {
   require weights.size <= 30, 0 <= a < weights.size, 0 <= b < weights.size, weights[a] == weights[b]
-  claim decisive_count(weights, thresholds, a) == decisive_count(weights, thresholds, b)
+  claim count_decisive(weights, thresholds, a) == count_decisive(weights, thresholds, b)
 
   same_weights_same_count(weights, a, weights, b, thresholds)
 }

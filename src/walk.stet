@@ -171,6 +171,9 @@ fn weight_of(weights: [u64], members: u32) -> u64 {
 // Divides the sheets into equal stretches, which can be walked on different cores.
 pub fn Course.split(self, max_sheets: Int) -> List<Stretch> {
   require max_sheets.is_power_of_two()
+  claim result.size > 0 and result[0].first == 0
+  claim every i in 1..result.size { result[i].first == result[i - 1].end }
+  claim result[result.size - 1].end == 1 << (@places.size - sheet_blocs)
 
   sheet_count = 1 << (@places.size - sheet_blocs)
   size = min(sheet_count, max_sheets)

@@ -2,7 +2,7 @@
 // so doesn't depend on the blocs' order.
 import ../tallies { Tallies }
 import ../voting {
-  Held, changes_no_outcome, decisive_count, exact, held, is_decisive, is_member, winning_count,
+  Held, changes_no_outcome, count_decisive, count_winning, exact, held, is_decisive, is_member,
   wins,
 }
 import ./members { first_bloc_is_the_lowest_bit, leaving_subtracts }
@@ -12,6 +12,8 @@ pub spec fn includes(coalition: Int, bloc: Int) -> Bool { bloc < 0 or is_member(
 
 // How many of the coalitions below `end` include the bloc and reach what's needed.
 pub spec fn winners(weights: [Tallies], needed: Held, bloc: Int, end: Int) -> Int {
+  opaque
+
   range_list(0, end)
     .count(coalition => includes(coalition, bloc) and held(weights, coalition).reaches(needed))
 }
@@ -131,7 +133,7 @@ proof fn counts_are_ways(weights: [Tallies], thresholds: Tallies, bloc: Int) {
 
   spec needed = exact(thresholds)
   spec others = weights.without(bloc)
-  claim decisive_count(weights, thresholds, bloc)
+  claim count_decisive(weights, thresholds, bloc)
     == ways(others, needed.minus(exact(weights[bloc]))) - ways(others, needed)
 
   decisive_unless_spare(weights, thresholds, bloc, 1 << weights.size)
@@ -147,8 +149,8 @@ pub proof fn decisive_is_wins_with_less_wins_without(
   require 0 <= bloc < weights.size <= 30
 
   spec wins_with = winners(weights, exact(thresholds), bloc, 1 << weights.size)
-  claim decisive_count(weights, thresholds, bloc)
-    == wins_with - (winning_count(weights, thresholds) - wins_with)
+  claim count_decisive(weights, thresholds, bloc)
+    == wins_with - (count_winning(weights, thresholds) - wins_with)
 
   total_has_no_condition(weights, thresholds)
   counts_are_ways(weights, thresholds, bloc)
@@ -158,9 +160,9 @@ pub proof fn decisive_is_wins_with_less_wins_without(
 
 pub proof fn total_has_no_condition(weights: [Tallies], thresholds: Tallies) {
   require weights.size <= 30
-  claim winning_count(weights, thresholds)
+  claim count_winning(weights, thresholds)
     == winners(weights, exact(thresholds), -1, 1 << weights.size)
-  claim winning_count(weights, thresholds) == ways(weights, exact(thresholds))
+  claim count_winning(weights, thresholds) == ways(weights, exact(thresholds))
 
   winners_are_ways(weights, exact(thresholds), -1)
 }
@@ -174,7 +176,7 @@ pub proof fn same_weights_same_count(
   thresholds: Tallies,
 ) {
   require is_permutation(a, b), 0 <= i < a.size <= 30, 0 <= j < b.size <= 30, a[i] == b[j]
-  claim decisive_count(a, thresholds, i) == decisive_count(b, thresholds, j)
+  claim count_decisive(a, thresholds, i) == count_decisive(b, thresholds, j)
 
   counts_are_ways(a, thresholds, i)
   counts_are_ways(b, thresholds, j)
@@ -185,7 +187,7 @@ pub proof fn same_weights_same_count(
 
 pub proof fn never_decisive_means_powerless(weights: [Tallies], thresholds: Tallies, bloc: Int) {
   require 0 <= bloc < weights.size <= 30
-  claim (decisive_count(weights, thresholds, bloc) == 0)
+  claim (count_decisive(weights, thresholds, bloc) == 0)
     == changes_no_outcome(weights, thresholds, bloc)
 
   all = range_list(0, 1 << weights.size)
@@ -197,4 +199,63 @@ pub proof fn never_decisive_means_powerless(weights: [Tallies], thresholds: Tall
   } by {
     leaving_subtracts(weights, coalition, bloc)
   }
+}
+
+// The same blocs, followed by some that have no weight.
+pub spec fn is_padded(padded: [Tallies], weights: [Tallies]) -> Bool {
+  weights.size <= padded.size and every bloc, weight in padded {
+    if bloc < weights.size { weight == weights[bloc] } else { exact(weight) == Held {} }
+  }
+}
+
+proof fn padding_doubles_the_ways(padded: [Tallies], weights: [Tallies], needed: Held) {
+  require is_padded(padded, weights), padded.size <= 30
+  decreases padded.size
+  claim ways(padded, needed) == ways(weights, needed) * (1 << (padded.size - weights.size))
+
+  if weights.size > 0 {
+    padding_doubles_the_ways(padded[1..], weights[1..], needed)
+    padding_doubles_the_ways(padded[1..], weights[1..], needed.minus(exact(weights[0])))
+  } else {
+    if padded.size > 0 { padding_doubles_the_ways(padded[1..], weights, needed) }
+  }
+}
+
+pub proof fn placing_scales_the_winning_count(
+  weights: [Tallies],
+  padded: [Tallies],
+  shuffled: [Tallies],
+  thresholds: Tallies,
+) {
+  require is_padded(padded, weights),
+    is_permutation(shuffled, padded),
+    shuffled.size == padded.size,
+    padded.size <= 30
+  claim count_winning(shuffled, thresholds)
+    == count_winning(weights, thresholds) * (1 << (padded.size - weights.size))
+
+  total_has_no_condition(shuffled, thresholds)
+  total_has_no_condition(weights, thresholds)
+  order_is_ignored(shuffled, padded, exact(thresholds))
+  padding_doubles_the_ways(padded, weights, exact(thresholds))
+}
+
+pub proof fn padding_scales_a_decisive_count(
+  weights: [Tallies],
+  padded: [Tallies],
+  thresholds: Tallies,
+  bloc: Int,
+) {
+  require is_padded(padded, weights), 0 <= bloc < weights.size, padded.size <= 30
+  claim count_decisive(padded, thresholds, bloc)
+    == count_decisive(weights, thresholds, bloc) * (1 << (padded.size - weights.size))
+
+  counts_are_ways(padded, thresholds, bloc)
+  counts_are_ways(weights, thresholds, bloc)
+  padding_doubles_the_ways(padded.without(bloc), weights.without(bloc), exact(thresholds))
+  padding_doubles_the_ways(
+    padded.without(bloc),
+    weights.without(bloc),
+    exact(thresholds).minus(exact(weights[bloc])),
+  )
 }

@@ -3,8 +3,16 @@
 import ../tallies { Tallies }
 import ../voting { Held, held_by_all }
 import ../walk { sheet_blocs }
+import ./counting { is_padded }
 
 pub spec fn places_in_order(bloc_count: Int) -> [Int?] {
+  opaque
+
+  claim result.size == max(bloc_count, sheet_blocs)
+  claim every place, holder in result {
+    holder == if place < bloc_count { some(place) } else { none }
+  }
+
   range_list(0, max(bloc_count, sheet_blocs))
     .map(place => if place < bloc_count { some(place) } else { none })
 }
@@ -50,6 +58,8 @@ pub proof fn swapping_keeps_the_holders(was: [Int?], now: [Int?], a: Int, b: Int
 pub proof fn placing_keeps_the_totals(weights: [Tallies], places: [Int?]) {
   require is_permutation(places, places_in_order(weights.size))
   claim places.size == max(weights.size, sheet_blocs)
+  claim is_padded(placed(weights, places_in_order(weights.size)), weights)
+  claim is_permutation(placed(weights, places), placed(weights, places_in_order(weights.size)))
   claim held_by_all(placed(weights, places)) == held_by_all(weights)
 
   padded = placed(weights, places_in_order(weights.size))
@@ -58,4 +68,14 @@ pub proof fn placing_keeps_the_totals(weights: [Tallies], places: [Int?]) {
   prove padded == weights + padded[weights.size..]
   prove held_by_all(padded[weights.size..]) == Held {}
   prove held_by_all(placed(weights, places)) == held_by_all(padded)
+}
+
+pub proof fn no_bloc_is_left_out(places: [Int?], bloc_count: Int) {
+  require is_permutation(places, places_in_order(bloc_count))
+  claim every bloc in 0..bloc_count {
+    any holder in places { holder == some(bloc) }
+  } by {
+    permutation_has_same_items(places, places_in_order(bloc_count))
+    prove places_in_order(bloc_count)[bloc] == some(bloc)
+  }
 }
