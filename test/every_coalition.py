@@ -1,0 +1,97 @@
+#!/usr/bin/env python3
+"""Runs the built program, $PROGRAM, on random senates of 14 to 30 blocs, and checks it against a
+model that works out every coalition's outcome, and prunes and remembers nothing.
+
+The model numbers a coalition with the first bloc as its highest bit. It keeps a row of outcomes for
+each coalition of the first blocs, as one large integer with a bit for each coalition of the rest.
+To try other senates by hand, pass a seed.
+"""
+import itertools
+import os
+import random
+import subprocess
+import sys
+
+# The most seats, regions and committees for a bloc. Small ones make ties, and large ones fill words.
+SCALES = [(2, 1, 1), (9, 9, 9), (30, 4, 3), (100, 40, 30), (10**9, 400, 20)]
+
+
+def subset_sums(amounts):
+    sums = [0]
+    for amount in reversed(amounts):
+        sums += [total + amount for total in sums]
+    return sums
+
+
+def as_row(answers):
+    return int("".join("01"[answer] for answer in answers)[::-1], 2)
+
+
+def outcomes(first, rest, thresholds):
+    rows = [-1] * 2 ** len(first)
+    for tally, threshold in enumerate(thresholds):
+        waiting = sorted(zip(subset_sums([bloc[tally] for bloc in rest]), itertools.count()))
+        enough = 0
+        for held, i in sorted(zip(subset_sums([bloc[tally] for bloc in first]), itertools.count())):
+            while waiting and held + waiting[-1][0] >= threshold:
+                enough |= 1 << waiting.pop()[1]
+            rows[i] &= enough
+    return rows
+
+
+def minimal_rows(rows, row_blocs):
+    having = [as_row(k >> bit & 1 for k in range(2**row_blocs)) for bit in range(row_blocs)]
+    for i, winners in enumerate(rows):
+        has_spare = 0
+        for bit, members in enumerate(having):
+            has_spare |= (winners << 2**bit) & members
+        for bit in range(i.bit_length()):
+            if i >> bit & 1:
+                has_spare |= rows[i - 2**bit]
+        yield winners & ~has_spare
+
+
+def in_order(rows, row_blocs, bloc_count):
+    sizes = [k.bit_count() for k in range(2**row_blocs)]
+    of_size = {size: as_row(other == size for other in sizes) for size in range(row_blocs + 1)}
+    for size, i in itertools.product(range(bloc_count + 1), reversed(range(len(rows)))):
+        left = rows[i] & of_size.get(size - i.bit_count(), 0)
+        while left:
+            k = left.bit_length() - 1
+            left ^= 1 << k
+            digits = format(i << row_blocs | k, f"0{bloc_count}b")
+            names = [str(bloc) for bloc, digit in enumerate(digits) if digit == "1"]
+            yield "  " + (" + ".join(names) or "(no blocs at all)")
+
+
+def check(blocs, thresholds):
+    senate = "rule R: %d %d %d\n" % thresholds
+    senate += "".join("bloc %d: %d %d %d\n" % (i, *bloc) for i, bloc in enumerate(blocs))
+    row_blocs = len(blocs) // 2
+    winners = outcomes(blocs[:-row_blocs], blocs[-row_blocs:], thresholds)
+    minimal = list(minimal_rows(winners, row_blocs))
+    counts = [f"{sum(map(int.bit_count, rows)):,}" for rows in (winners, minimal)]
+    smallest = list(itertools.islice(in_order(minimal, row_blocs, len(blocs)), 3000))
+
+    # The shorter the list, the more the search prunes, and the more it relies on remembered counts.
+    for listed in (0, 1, 10, 3000):
+        command = [os.environ["PROGRAM"], "--list", str(listed)]
+        run = subprocess.run(command, input=senate, capture_output=True, text=True, check=True)
+        lines = run.stdout.splitlines()
+        heading, *coalitions = lines[5 + len(blocs):]
+        assert [lines[1].split()[2], heading.split()[3]] == counts, f"--list {listed}\n{senate}"
+        assert coalitions == smallest[:listed], f"--list {listed}\n{senate}"
+
+
+def check_random(rng, bloc_count, scale):
+    blocs = [tuple(rng.randint(0, most) for most in scale) for _ in range(bloc_count)]
+    asked = rng.sample(range(3), rng.choice([1, 2, 3, 3]))
+    shares = [rng.uniform(0.1, 0.8) if tally in asked else 0 for tally in range(3)]
+    check(blocs, tuple(int(share * sum(amounts)) for share, amounts in zip(shares, zip(*blocs))))
+
+
+rng = random.Random(int(sys.argv[1]) if len(sys.argv) > 1 else 1)
+for bloc_count, scale in itertools.product(range(14, 27), SCALES):
+    check_random(rng, bloc_count, scale)
+for bloc_count, scale in zip((27, 30, 28, 29, 30), SCALES):
+    check_random(rng, bloc_count, scale)
