@@ -9,10 +9,10 @@ import ./coalitions { Coalition }
 import ./game { Game }
 import ./layout { Layout, is_winning }
 import ./levels { Level, Levels }
-import ./shortlist { Shortlist }
+import ./shortlist { Shortlist, is_in_order }
 import ./tail { Tail, max_tail_blocs }
 import ./tallies { TallySet }
-import ./voting { wins_with_nobody_to_spare }
+import ./voting { is_listed_before, wins_with_nobody_to_spare }
 
 const max_memo_bits = 12
 
@@ -27,11 +27,23 @@ pub fn find(game: Game, list_size: Size) -> Minimal {
     wins_with_nobody_to_spare(game.weights, game.thresholds, coalition)
   }
 
+  // The list is as long as it can be, is in order, and repeats nothing.
+  claim result.smallest.size == min(result.count, list_size)
+  claim every j, later in result.smallest {
+    every i in 0..j {
+      is_listed_before(result.smallest[i], later) and result.smallest[i] != later
+    }
+  }
+
   found = search(game, list_size, max_tail_blocs)
   for coalition in found.smallest {
     if not is_minimal_winning(game.weights, game.thresholds, coalition) {
       panic("the search found a coalition that isn't a minimal winning one")
     }
+  }
+
+  if found.smallest.size != min(found.count, list_size) or not is_in_order(found.smallest) {
+    panic("the search's list is the wrong length, is out of order or repeats a coalition")
   }
 
   found

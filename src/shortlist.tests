@@ -19,3 +19,10 @@ test "it has room for whatever it would take" (offers: List<u8>, others: u8, lim
     if shortlist.offer(coalition) { expect has_room }
   }
 }
+
+test "a list is in order only if each coalition comes strictly before the next" {
+  expect is_in_order([]) and is_in_order([0b1000, 0b0011, 0b1001, 0b0110])
+  expect not is_in_order([0b0011, 0b1000])
+  expect not is_in_order([0b0001, 0b0110, 0b1001])
+  expect not is_in_order([0b0001, 0b0011, 0b0011])
+}

@@ -98,6 +98,14 @@ pub spec fn count_decisive(weights: [Tallies], thresholds: Tallies, bloc: Int) -
     .count(coalition => is_decisive(weights, thresholds, coalition, bloc))
 }
 
+// The list's order: fewer members first, and then by the first bloc that only one of the two has.
+pub spec fn is_listed_before(a: u32, b: u32) -> Bool {
+  opaque
+
+  if a.count_ones() != b.count_ones() { return a.count_ones() < b.count_ones() }
+  is_member(a, (a ^ b).trailing_zeros())
+}
+
 // Every coalition that has this bloc would do just the same without it.
 pub spec fn changes_no_outcome(weights: [Tallies], thresholds: Tallies, bloc: Int) -> Bool {
   opaque
