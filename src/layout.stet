@@ -87,6 +87,10 @@ pub inline fn Layout.shortfall(self, word: u64, tally: Tally) -> Int {
   (1 << width) - Int((word >> at) & ((u64(2) << width) - 1))
 }
 
+pub spec fn Layout.shortfalls(self, word: u64) -> Held {
+  Held { seats: @shortfall(word, 0), regions: @shortfall(word, 1), committees: @shortfall(word, 2) }
+}
+
 // Returns the tallies whose guards are set.
 pub inline fn Layout.reached(self, word: u64) -> TallySet {
   var reached = 0

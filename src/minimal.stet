@@ -9,6 +9,7 @@ import ./coalitions { Coalition }
 import ./game { Game }
 import ./layout { Layout, is_winning }
 import ./levels { Level, Levels }
+import ./proofs/subsets { order_changes_no_set }
 import ./shortlist { Shortlist, is_in_order }
 import ./tail { Tail, max_tail_blocs }
 import ./tallies { TallySet }
@@ -97,6 +98,7 @@ fn Search.new(game: Game, list_size: Size, tail_size: Size) -> Search {
   require 1 <= tail_size <= max_tail_blocs
 
   order = game.largest_first()
+  proof order_changes_no_set(order, range_list(0, game.weights.size), game.weights.size)
   tail_level = max(order.size - tail_size, 0)
   var field_bits = [u64(0); 8]
   for chosen in 0..8 { field_bits[chosen] = game.layout.field_bits(chosen) }

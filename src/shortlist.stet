@@ -144,3 +144,10 @@ proof fn a_part_ranks_no_sooner(part: Coalition, whole: Coalition) {
 
   prove if part & ~whole == 0 { part.reverse_bits() <= whole.reverse_bits() } by bits
 }
+
+pub proof fn more_or_later_members_rank_later(a: Coalition, b: Coalition) {
+  claim if a.count_ones() < b.count_ones() { rank_of(a) <= rank_of(b) }
+  claim if a.count_ones() == b.count_ones() and a.reverse_bits() >= b.reverse_bits() {
+    rank_of(a) <= rank_of(b)
+  }
+}
