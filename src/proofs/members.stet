@@ -1,6 +1,6 @@
 // How a coalition's members, and what they hold, follow from arithmetic on its number.
 import ../tallies { Tallies, Tally }
-import ../voting { exact, held, held_by_all, is_member }
+import ../voting { Held, exact, held, held_by_all, is_member }
 
 pub proof fn leaving_clears_one_bit(coalition: Int, bloc: Int, other: Int) {
   require is_member(coalition, bloc)
@@ -153,4 +153,10 @@ pub proof fn trailing_zeros_add_nothing(amounts: [Int], used: Int, coalition: In
   if amounts.size > used {
     trailing_zeros_add_nothing(amounts[..amounts.size - 1], used, coalition)
   }
+}
+
+pub proof fn nobody_holds_nothing(weights: [Tallies]) {
+  claim held(weights, 0) == Held {}
+
+  if weights.size > 0 { nobody_holds_nothing(weights[..weights.size - 1]) }
 }

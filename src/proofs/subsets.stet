@@ -1,6 +1,7 @@
 // Coalitions as sets: their unions, and the subsets of a list of blocs.
 import ../tallies { Tallies }
-import ../voting { held, is_member }
+import ../voting { exact, held, is_member }
+import ./members { leaving_subtracts }
 import ./ones { a_full_adder_keeps_the_ones, count_ones_counts }
 
 pub spec fn is_within(part: u32, whole: u32) -> Bool { part & ~whole == 0 }
@@ -175,4 +176,33 @@ pub proof fn order_changes_no_set(a: [Int], b: [Int], bloc_count: Int) {
   }
 
   same_members_same_set(set_of(a), set_of(b))
+}
+
+pub proof fn one_more_member(weights: [Tallies], others: u32, bloc: Int) {
+  require 0 <= bloc < weights.size <= 30, not is_member(others, bloc)
+  claim held(weights, others | only(bloc)) == held(weights, others).plus(exact(weights[bloc]))
+  claim (others | only(bloc)).count_ones() == others.count_ones() + 1
+
+  outsider_joins(others, others, bloc)
+  leaving_subtracts(weights, others | only(bloc), bloc)
+  apart_sets_add_up(others, only(bloc))
+  only_has_one(bloc)
+}
+
+pub proof fn a_subset_has_the_bloc_or_not(part: u32, others: u32, bloc: Int) {
+  require 0 <= bloc < 32, is_within(part, others | only(bloc))
+
+  spec rest = part & ~only(bloc)
+  claim is_within(rest, others) and not is_member(rest, bloc) by bits
+  claim part == if is_member(part, bloc) { rest | only(bloc) } else { rest } by bits
+}
+
+pub proof fn one_more_undecided(order: [Int], at: Int, bloc_count: Int) {
+  require are_different_blocs(order, bloc_count), 0 <= at < order.size
+
+  spec later = set_of(order[at + 1..])
+  claim set_of(order[at..]) == later | only(order[at]) and not is_member(later, order[at])
+
+  first_is_not_among_the_rest(order[at..], bloc_count)
+  prove order[at..][1..] == order[at + 1..]
 }
