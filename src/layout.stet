@@ -10,7 +10,7 @@ part proofs/layout
 must not panic
 
 import ./tallies { Amount, Tallies, Tally, TallySet, word_number_bits }
-import ./voting { Held, exact }
+import ./voting { Held, exact, is_member }
 
 type Width = Int where 0 <= it <= word_number_bits
 
@@ -91,8 +91,15 @@ pub spec fn Layout.shortfalls(self, word: u64) -> Held {
   Held { seats: @shortfall(word, 0), regions: @shortfall(word, 1), committees: @shortfall(word, 2) }
 }
 
+pub spec fn Layout.has_guard(self, word: u64, tally: Tally) -> Bool {
+  (at, width) = @field(tally)
+  has_bit(word, at + width)
+}
+
 // Returns the tallies whose guards are set.
 pub inline fn Layout.reached(self, word: u64) -> TallySet {
+  claim every tally in 0..3 { is_member(result, tally) == @has_guard(word, tally) }
+
   var reached = 0
   for tally in 0..3 {
     (at, width) = @field(tally)
@@ -203,4 +210,38 @@ pub proof fn one_mask_tests_every_threshold(layout: Layout, thresholds: Tallies,
   prove layout.guards() - layout.pack(thresholds) + layout.pack(tallies)
     == layout.joined(seats, regions, committees)
   guards_show_their_fields(layout, seats, regions, committees)
+}
+
+pub proof fn a_guard_means_no_shortfall(layout: Layout, word: u64, other: u64, tally: Tally) {
+  claim layout.has_guard(word, tally) == (layout.shortfall(word, tally) <= 0)
+  claim layout.has_guard(word & other, tally)
+    == (layout.has_guard(word, tally) and layout.has_guard(other, tally))
+
+  (at, width) = layout.field(tally)
+  guard_is_the_fields_top_bit(word, at, width)
+}
+
+// Filling a field gives it more to spare than any bloc has, and leaves the others alone.
+pub proof fn filling_settles_a_field(layout: Layout, word: u64, chosen: TallySet, tally: Tally) {
+  spec filled = layout.shortfall(word | layout.field_bits(chosen), tally)
+  claim if is_member(chosen, tally) {
+    filled == -layout.most().at(tally)
+  } else {
+    filled == layout.shortfall(word, tally)
+  }
+
+  (at, width) = layout.field(tally)
+  fields_are_apart(layout, chosen, tally)
+  prove field_in(word | layout.field_bits(chosen), at, width)
+      == if is_member(chosen, tally) { (2 << width) - 1 } else { field_in(word, at, width) } by {
+    filling_a_field(word, layout.field_bits(chosen), at, width)
+  }
+}
+
+pub spec fn Layout.most(self) -> Held {
+  Held {
+    seats: (1 << @seat_bits) - 1,
+    regions: (1 << @region_bits) - 1,
+    committees: (1 << @committee_bits) - 1,
+  }
 }

@@ -95,3 +95,79 @@ proof fn mask_keeps_low_field(word: u64, field: Int, above: Int, width: Int) {
   require word == field + (above << (width + 1))
   claim word & u64((2 << width) - 1) == field by { cases width }
 }
+
+spec fn field_in(word: u64, at: Int, width: Width) -> u64 {
+  require 0 <= at < 64
+
+  (word >> at) & ((u64(2) << width) - 1)
+}
+
+spec fn mask_if(is_chosen: Bool, at: Int, width: Width) -> u64 {
+  require 0 <= at < 64
+
+  if is_chosen { ((u64(2) << width) - 1) <<% at } else { 0 }
+}
+
+proof fn guard_is_the_fields_top_bit(word: u64, at: Int, width: Width) {
+  require 0 <= at, at + width < 64
+  claim has_bit(word, at + width) == (field_in(word, at, width) >= 1 << width) by bits
+}
+
+proof fn filling_a_field(word: u64, more: u64, at: Int, width: Width) {
+  require 0 <= at, at + width < 64
+  claim if field_in(more, at, width) == 0 {
+    field_in(word | more, at, width) == field_in(word, at, width)
+  } by bits
+
+  claim if field_in(more, at, width) == (2 << width) - 1 {
+    field_in(word | more, at, width) == (2 << width) - 1
+  } by bits
+}
+
+proof fn a_mask_fills_just_its_field(
+  is_chosen: Bool,
+  its_at: Int,
+  its_width: Width,
+  at: Int,
+  width: Width,
+) {
+  require 0 <= at, at + width < 64, 0 <= its_at, its_at + its_width < 64
+
+  spec seen = field_in(mask_if(is_chosen, its_at, its_width), at, width)
+  claim if not is_chosen or its_at + its_width < at or at + width < its_at { seen == 0 } by bits
+  claim if is_chosen and its_at == at and its_width == width { seen == (2 << width) - 1 } by bits
+}
+
+proof fn fields_are_apart(layout: Layout, chosen: TallySet, tally: Tally) {
+  spec at = layout.field(tally).0
+  spec width = layout.field(tally).1
+  claim field_in(layout.field_bits(chosen), at, width)
+    == if is_member(chosen, tally) { (2 << width) - 1 } else { 0 }
+
+  seats = mask_if(is_member(chosen, 0), 0, layout.seat_bits)
+  regions = mask_if(is_member(chosen, 1), layout.regions_at(), layout.region_bits)
+  committees = mask_if(is_member(chosen, 2), layout.committees_at(), layout.committee_bits)
+  prove layout.field_bits(chosen) == seats | regions | committees
+  a_mask_fills_just_its_field(is_member(chosen, 0), 0, layout.seat_bits, at, width)
+  a_mask_fills_just_its_field(
+    is_member(chosen, 1),
+    layout.regions_at(),
+    layout.region_bits,
+    at,
+    width,
+  )
+  a_mask_fills_just_its_field(
+    is_member(chosen, 2),
+    layout.committees_at(),
+    layout.committee_bits,
+    at,
+    width,
+  )
+  a_field_of_a_union(seats, regions, committees, at, width)
+}
+
+proof fn a_field_of_a_union(a: u64, b: u64, c: u64, at: Int, width: Width) {
+  require 0 <= at < 64
+  claim field_in(a | b | c, at, width)
+    == field_in(a, at, width) | field_in(b, at, width) | field_in(c, at, width) by bits
+}

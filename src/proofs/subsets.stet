@@ -206,3 +206,19 @@ pub proof fn one_more_undecided(order: [Int], at: Int, bloc_count: Int) {
   first_is_not_among_the_rest(order[at..], bloc_count)
   prove order[at..][1..] == order[at + 1..]
 }
+
+pub proof fn a_set_has_no_other_bits(blocs: [Int], bloc_count: Int) {
+  require 0 <= bloc_count <= 30, every bloc in blocs { 0 <= bloc < bloc_count }
+  claim set_of(blocs) < 1 << bloc_count
+
+  unfold set_of(blocs)
+  if blocs.size > 0 {
+    a_set_has_no_other_bits(blocs[1..], bloc_count)
+    joining_keeps_the_size(set_of(blocs[1..]), blocs[0], bloc_count)
+  }
+}
+
+proof fn joining_keeps_the_size(others: u32, bloc: Int, bloc_count: Int) {
+  require 0 <= bloc < bloc_count <= 30, others < 1 << bloc_count
+  claim others | only(bloc) < 1 << bloc_count by bits
+}
