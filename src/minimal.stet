@@ -4,16 +4,25 @@
 // already win, or can't win even with all the blocs that are left. The last few blocs are tried in
 // every combination at once (tail.stet). Many different choices leave the same problem for the
 // remaining blocs, so it remembers recent counts.
+part proofs/minimal
+
 import ./audit { is_minimal_winning }
 import ./coalitions { Coalition }
 import ./game { Game }
-import ./layout { Layout, is_winning }
-import ./levels { Level, Levels }
-import ./proofs/subsets { order_changes_no_set }
-import ./shortlist { Shortlist, is_in_order }
-import ./tail { Tail, max_tail_blocs }
-import ./tallies { TallySet }
-import ./voting { is_listed_before, wins_with_nobody_to_spare }
+import ./layout {
+  Layout, a_guard_means_no_shortfall, filling_settles_a_field, is_winning, packed_sums_add_up,
+}
+import ./levels { Level, Levels, all_outweigh, so_many_hold_no_more }
+import ./proofs/completions { are_all_needed, one_more_is_needed }
+import ./proofs/members { nobody_holds_nothing }
+import ./proofs/plan { Plan, nobody_needs_no_watching, plan_for }
+import ./proofs/subsets { is_within, one_is_added, order_changes_no_set }
+import ./shortlist { Shortlist, is_accounted_for, is_in_order }
+import ./tail {
+  Subsets, Tail, has_subset, max_tail_blocs, needs_the_first, subset_count, subsets_below,
+}
+import ./tallies { Tallies, TallySet }
+import ./voting { Held, count_minimal, is_listed_before, is_member, wins_with_nobody_to_spare }
 
 const max_memo_bits = 12
 
@@ -33,6 +42,14 @@ pub fn find(game: Game, list_size: Size) -> Minimal {
   claim every j, later in result.smallest {
     every i in 0..j {
       is_listed_before(result.smallest[i], later) and result.smallest[i] != later
+    }
+  }
+
+  // The count is exact, and one is left off the list only if the list is full of earlier ones.
+  claim result.count == count_minimal(game.weights, game.thresholds)
+  claim every coalition in 0..1 << game.weights.size {
+    if wins_with_nobody_to_spare(game.weights, game.thresholds, coalition) {
+      is_accounted_for(u32(coalition), result.smallest, list_size)
     }
   }
 
@@ -77,25 +94,52 @@ type Search {
   // A problem has one slot here, and takes it from any other. The size is a power of two.
   memos: List<Memo>,
   shortlist: Shortlist,
+  plan: ProofOnly<Plan>,
 }
+  claim @layout == @plan.game.layout and @guards == @plan.game.guards
+  claim every chosen in 0..8 { @field_bits[chosen] == @layout.field_bits(chosen) }
+  claim @levels.size == @plan.order.size
+    and every at, level in @levels { level.is_for(@plan.game, @plan.order, at) }
+  claim 0 <= @tail_level <= @plan.order.size
+    and @tail.is_for(@plan.game, @plan.order[@tail_level..])
+  // No remembered count is wrong.
+  claim every memo in @memos {
+    memo.watched == 0 or memo.count == answer_to(@plan, memo.word, memo.watched)
+  }
 
 // Tests pass a short tail, so that a small senate has many levels.
 fn search(game: Game, list_size: Size, tail_size: Size) -> Minimal {
+  claim result.count == count_minimal(game.weights, game.thresholds)
+  claim every coalition in 0..1 << game.weights.size {
+    if wins_with_nobody_to_spare(game.weights, game.thresholds, coalition) {
+      is_accounted_for(u32(coalition), result.smallest, list_size)
+    }
+  }
+
   var state = Search(game, list_size, tail_size)
   nobody = Partial { members: 0, word: game.empty_word, watched: 0, settled: 0 }
+  proof {
+    nobody_holds_nothing(game.counted)
+    nobody_needs_no_watching(state.plan)
+    word_is_true(state.plan, 0)
+  }
+
   count = if is_winning(nobody.word, game.guards) {
-    state.count_winner(nobody)
+    state.count_winner(proof_only(0), nobody)
   } else if game.bloc_count() > 0 {
     state.count_from(0, nobody)
   } else {
+    proof an_empty_senate_has_no_completions(state.plan, nobody, state.shortlist)
     0
   }
 
+  proof searching_from_nobody_finds_all(state.plan, count, state.shortlist)
   Minimal { count, smallest: state.shortlist.into_list() }
 }
 
 fn Search.new(game: Game, list_size: Size, tail_size: Size) -> Search {
   require 1 <= tail_size <= max_tail_blocs
+  claim result.plan.game == game and result.shortlist.limit == list_size
 
   order = game.largest_first()
   proof order_changes_no_set(order, range_list(0, game.weights.size), game.weights.size)
@@ -111,13 +155,21 @@ fn Search.new(game: Game, list_size: Size, tail_size: Size) -> Search {
     tail: Tail(game, order[tail_level..]),
     memos: List.filled(1 << min(tail_level, max_memo_bits), Memo { word: 0, watched: 0, count: 0 }),
     shortlist: Shortlist(list_size),
+    plan: proof_only(plan_for(game, order)),
   }
 }
 
 // Counts the minimal coalitions that undecided blocs can make of a partial one that doesn't win,
 // and offers those that might make the list.
 simd fn Search.count_from(edit self, at: Int, before: Partial) -> u32 {
-  if not is_winning(before.word + @levels[at].undecided_weight, @guards) { return 0 }
+  proved require before.is_sound(@plan, at) and before.loses(@plan)
+  claim @plan == old @plan and @shortlist.follows(old @shortlist)
+  claim is_searched(@plan, at, before.members, result, @shortlist)
+
+  if not is_winning(before.word + @levels[at].undecided_weight, @guards) {
+    proof the_hopeless_have_no_completions(@plan, at, before, @levels[at], @shortlist)
+    return 0
+  }
 
   partial = @simplified(at, before)
   problem = Problem {
@@ -125,6 +177,7 @@ simd fn Search.count_from(edit self, at: Int, before: Partial) -> u32 {
     watched: partial.watched | (u32(1) << at),
   }
 
+  proof a_problem_has_its_partials_count(@plan, at, partial, problem)
   slot = problem.hash() & (@memos.size - 1)
   memo = @memos[slot]
   may_list = @may_list(at, partial)
@@ -136,13 +189,21 @@ simd fn Search.count_from(edit self, at: Int, before: Partial) -> u32 {
     @count_in_tail(partial, may_list)
   } else {
     joined = partial.joined_by(@levels[at], at)
+    proof joining_is_sound(@plan, at, partial, @levels[at], joined)
+    proof word_is_true(@plan, joined.members)
     with_bloc = if is_winning(joined.word, @guards) {
-      @count_winner(joined)
+      @count_winner(proof_only(at + 1), joined)
     } else {
       @count_from(at + 1, joined)
     }
 
-    with_bloc + @count_from(at + 1, partial)
+    spec between = @shortlist
+    proof skipping_a_bloc_is_sound(@plan, at, partial)
+    without_bloc = @count_from(at + 1, partial)
+    proof both_choices_are_all(
+      @plan, at, partial.members, with_bloc, between, without_bloc, @shortlist,
+    )
+    with_bloc + without_bloc
   }
 
   @memos[slot] = Memo { word: problem.word, watched: problem.watched, count }
@@ -166,21 +227,66 @@ inline fn Partial.joined_by(self, level: Level, at: Int) -> Partial {
 
 // Stops watching the members that needn't be.
 inline fn Search.simplified(self, at: Int, partial: Partial) -> Partial {
+  proved require partial.is_sound(@plan, at) and partial.loses(@plan)
+  claim result.members == partial.members and result.is_sound(@plan, at)
+
   level = @levels[at]
+  proof word_is_true(@plan, partial.members)
+  proof the_strongest_need_no_watching(@plan, at, partial, level)
 
   // One of the undecided has to join, and a coalition that needs it needs any stronger bloc.
   var untested = partial.watched & ~level.outweighing_the_undecided[partial.settled]
   var watched: Levels = 0, reached_by_all = partial.word
+  prove level.undecided_weight == @layout.packed(@plan.sum(@plan.undecided(at))) by {
+    unfold level.is_for(@plan.game, @plan.order, at)
+  }
+
+  proof guards_show_what_is_reached(@plan, partial.word, @plan.short(partial.members), 0)
   while untested != 0 {
+    invariant partial.can_watch_just(@plan, at, watched | untested)
+    invariant every tally in 0..3 {
+      if @layout.has_guard(reached_by_all, tally) {
+        @plan.is_settled(@plan.short(partial.members), watched, tally)
+      }
+    }
+
+    spec (was_watched, was_untested) = (watched, untested)
     member = untested.bit_width() - 1
+    prove is_member(untested, member) and is_member(watched | untested, member) by bits
+    proof word_without_a_member_is_true(
+      @plan,
+      at,
+      partial,
+      member,
+      @levels[member],
+      @plan.undecided(at),
+    )
     untested &= ~@levels[member].at_least_as_strong[partial.settled]
 
     // If the others can't win without it even with all of the undecided, it's never spare.
     left_behind = partial.word - @levels[member].weight
     if is_winning(left_behind + level.undecided_weight, @guards) {
       watched |= u32(1) << member
+      proof guards_show_what_is_reached(
+        @plan,
+        left_behind,
+        @layout.shortfalls(left_behind),
+        reached_by_all,
+      )
+      proof one_is_added(was_watched, member)
       reached_by_all &= left_behind
     }
+
+    proof one_member_is_tested(
+      @plan,
+      at,
+      partial,
+      member,
+      @levels[member],
+      was_watched,
+      was_untested,
+      watched,
+    )
   }
 
   Partial { ..partial, watched, settled: @layout.reached(reached_by_all) }
@@ -188,31 +294,86 @@ inline fn Search.simplified(self, at: Int, partial: Partial) -> Partial {
 
 // Returns false if winning would take too many more members for the list.
 inline fn Search.may_list(self, at: Int, partial: Partial) -> Bool {
+  proved require partial.is_sound(@plan, at) and partial.loses(@plan)
+  claim result or are_offered(@plan, at, partial.members, @shortlist)
+
   level = @levels[at]
   room = @shortlist.most_members(partial.members | level.undecided) - partial.members.count_ones()
-  room > 0
+  can_win = room > 0
     and is_winning(partial.word + level.most_from[min(room, level.most_from.size - 1)], @guards)
+  proof if not can_win {
+    too_few_cannot_win(@plan, at, partial, level, room, @shortlist)
+  }
+
+  can_win
 }
 
-fn Search.count_winner(edit self, winner: Partial) -> u32 {
+fn Search.count_winner(edit self, at: ProofOnly<Int>, winner: Partial) -> u32 {
+  proved require winner.is_sound(@plan, at) and not winner.loses(@plan)
+  claim @plan == old @plan and @shortlist.follows(old @shortlist)
+  claim is_searched(@plan, at, winner.members, result, @shortlist)
+
+  spec surplus = Held {}.minus(@plan.short(winner.members))
   var untested = winner.watched
   while untested != 0 {
-    if is_winning(winner.word - @levels[untested.trailing_zeros()].weight, @guards) { return 0 }
+    invariant is_within(untested, winner.watched)
+    invariant are_all_needed(@plan.weights(), winner.watched & ~untested, surplus)
+
+    member = untested.trailing_zeros()
+    proof {
+      the_lowest_is_tested_next(winner.watched, untested)
+      word_without_a_member_is_true(@plan, at, winner, member, @levels[member], 0)
+      one_more_is_needed(@plan.weights(), winner.watched & ~untested, member, surplus)
+    }
+
+    if is_winning(winner.word - @levels[member].weight, @guards) {
+      proof a_winner_is_its_only_completion(@plan, at, winner, 0, @shortlist)
+      return 0
+    }
+
     untested &= untested - 1
   }
 
   _ = @shortlist.offer(winner.members)
+  proof a_winner_is_its_only_completion(@plan, at, winner, 1, @shortlist)
   1
 }
 
 simd fn Search.count_in_tail(edit self, partial: Partial, may_list: Bool) -> u32 {
-  var subsets = tail.needing_every_bloc(@tail.completing(partial.word)), untested = partial.watched
+  proved require partial.is_sound(@plan, @tail_level)
+  proved require may_list or are_offered(@plan, @tail_level, partial.members, @shortlist)
+  claim @plan == old @plan and @shortlist.follows(old @shortlist)
+  claim is_searched(@plan, old @tail_level, partial.members, result, @shortlist)
+
+  spec short = @plan.short(partial.members)
+  winning = @tail.completing(partial.word)
+  var subsets = tail.needing_every_bloc(winning), untested = partial.watched
+  proof word_is_true(@plan, partial.members)
+  proof the_tails_own_blocs_are_needed(@plan, @tail.weights, short, winning, subsets)
   while untested != 0 {
-    left_behind = partial.word - @levels[untested.trailing_zeros()].weight
-    subsets = tail.without(subsets, @tail.completing(left_behind))
+    invariant is_within(untested, partial.watched)
+    invariant are_tail_solutions(subsets, @plan, @tail.weights, short, partial.watched & ~untested)
+
+    spec before = subsets
+    member = untested.trailing_zeros()
+    proof the_lowest_is_tested_next(partial.watched, untested)
+    proof word_without_a_member_is_true(@plan, @tail_level, partial, member, @levels[member], 0)
+    sparing = @tail.completing(partial.word - @levels[member].weight)
+    subsets = tail.without(subsets, sparing)
+    proof the_tail_needs_one_more(
+      @plan,
+      @tail.weights,
+      short,
+      partial.watched & ~untested,
+      member,
+      before,
+      sparing,
+      subsets,
+    )
     untested &= untested - 1
   }
 
   if may_list { @tail.offer(subsets, partial.members, edit @shortlist) }
+  proof the_tail_has_every_completion(@plan, @tail_level, partial, @tail, subsets, @shortlist)
   u32(tail.count(subsets))
 }

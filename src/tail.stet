@@ -234,6 +234,7 @@ pub type Tail {
 
 pub spec fn Tail.is_for(self, game: Game, chosen: [Int]) -> Bool {
   @layout == game.layout
+    and @blocs.size == chosen.size
     and set_of(@blocs) == set_of(chosen)
     and @weights.size == @blocs.size
     and every at, bloc in @blocs {

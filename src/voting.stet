@@ -98,6 +98,13 @@ pub spec fn count_decisive(weights: [Tallies], thresholds: Tallies, bloc: Int) -
     .count(coalition => is_decisive(weights, thresholds, coalition, bloc))
 }
 
+pub spec fn count_minimal(weights: [Tallies], thresholds: Tallies) -> Int {
+  opaque
+
+  range_list(0, 1 << weights.size)
+    .count(coalition => wins_with_nobody_to_spare(weights, thresholds, coalition))
+}
+
 // The list's order: fewer members first, and then by the first bloc that only one of the two has.
 pub spec fn is_listed_before(a: u32, b: u32) -> Bool {
   opaque

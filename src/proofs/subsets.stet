@@ -222,3 +222,53 @@ proof fn joining_keeps_the_size(others: u32, bloc: Int, bloc_count: Int) {
   require 0 <= bloc < bloc_count <= 30, others < 1 << bloc_count
   claim others | only(bloc) < 1 << bloc_count by bits
 }
+
+pub proof fn one_is_added(set: u32, bloc: Int) {
+  require 0 <= bloc < 32
+  claim every other in 0..32 {
+    is_member(set | only(bloc), other) == (is_member(set, other) or other == bloc)
+  }
+
+  union_has_both(set, only(bloc))
+  only_has_one(bloc)
+}
+
+pub proof fn some_are_removed(set: u32, removed: u32) {
+  claim every bloc in 0..32 {
+    is_member(set & ~removed, bloc) == (is_member(set, bloc) and not is_member(removed, bloc))
+  } by bits
+}
+
+// The opposite of chosen_from.
+pub spec fn positions_in(blocs: [Int], set: u32) -> Int {
+  if blocs.size == 0 { return 0 }
+  2 * positions_in(blocs[1..], set & ~only(blocs[0])) + Int(is_member(set, blocs[0]))
+}
+
+pub proof fn every_subset_is_a_choice(blocs: [Int], set: u32) {
+  require are_different_blocs(blocs, 30), is_within(set, set_of(blocs))
+  decreases blocs.size
+  claim 0 <= positions_in(blocs, set) < 1 << blocs.size
+  claim chosen_from(blocs, positions_in(blocs, set)) == set
+
+  unfold set_of(blocs)
+  unfold chosen_from(blocs, positions_in(blocs, set))
+  if blocs.size > 0 {
+    a_subset_has_the_bloc_or_not(set, set_of(blocs[1..]), blocs[0])
+    every_subset_is_a_choice(blocs[1..], set & ~only(blocs[0]))
+  }
+}
+
+pub proof fn all_the_blocs_are_everyone(blocs: [Int]) {
+  require are_different_blocs(blocs, blocs.size)
+  claim set_of(blocs) == (1 << blocs.size) - 1
+
+  everyone = u32((1 << blocs.size) - 1)
+  pigeonhole_in_range(blocs, bloc => bloc, 0, blocs.size)
+  prove every bloc in 0..32 { is_member(everyone, bloc) == (bloc < blocs.size) } by bits
+  prove every bloc in 0..32 { is_member(set_of(blocs), bloc) == (bloc < blocs.size) } by {
+    set_has_its_blocs(blocs, bloc)
+  }
+
+  same_members_same_set(set_of(blocs), everyone)
+}
