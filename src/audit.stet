@@ -6,7 +6,10 @@ import ./voting { Held, held, is_member, wins_with_nobody_to_spare }
 
 pub fn is_minimal_winning(weights: [Tallies], thresholds: Tallies, coalition: Coalition) -> Bool {
   require weights.size <= max_blocs
-  claim result == wins_with_nobody_to_spare(weights, thresholds, coalition)
+  claim result
+    == (coalition < 1 << weights.size and wins_with_nobody_to_spare(weights, thresholds, coalition))
+
+  if coalition >= u32(1) << weights.size { return false }
 
   var seats = 0, regions = 0, committees = 0
   for bloc, weight in weights {
@@ -36,10 +39,10 @@ pub fn is_minimal_winning(weights: [Tallies], thresholds: Tallies, coalition: Co
   true
 }
 
-test "it refuses a coalition that loses, and one with a member to spare" {
+test "it refuses a coalition that loses, has a member to spare or has one from outside the senate" {
   weights = [Tallies(4, 1, 0), Tallies(4, 0, 1), Tallies(1, 1, 1), Tallies(0, 0, 0)]
   accepted = List
-    .filled_by(16, coalition => u32(coalition))
+    .filled_by(32, coalition => u32(coalition))
     .filter(coalition => is_minimal_winning(weights, Tallies(5, 1, 1), coalition))
   expect accepted == [0b011, 0b101, 0b110]
 }

@@ -34,7 +34,8 @@ pub data Minimal {
 
 pub fn find(game: Game, list_size: Size) -> Minimal {
   claim every coalition in result.smallest {
-    wins_with_nobody_to_spare(game.weights, game.thresholds, coalition)
+    coalition < 1 << game.weights.size
+      and wins_with_nobody_to_spare(game.weights, game.thresholds, coalition)
   }
 
   // The list is as long as it can be, is in order, and repeats nothing.
