@@ -33,6 +33,8 @@ const lines_at_a_time = 64
 type Findings { power: Power, summary: Text, minimal: Minimal }
 
 fn examine(parsed: Senate, rule: Rule, list_size: Size) -> Findings {
+  claim result.power.is_exact(parsed.weights, rule.thresholds)
+
   game = parsed.game(rule)
   (found, measured) =
     parallel.both_complete(() => minimal.find(game, list_size), () => power.measure(game))
@@ -42,8 +44,14 @@ fn examine(parsed: Senate, rule: Rule, list_size: Size) -> Findings {
 fn print_report(parsed: Senate, list_size: Size, add: fn([u8]) fails io.Error) {
   batch_size = (max_batch_listed / max(list_size, 1)).clamp(1, max_batch_rules)
   var powers = List<Power>()
-  for batch in parsed.rules.chunks(batch_size) {
-    for findings in take parallel.map(batch, rule => examine(parsed, rule, list_size)) {
+  for first in 0..parsed.rules.size by batch_size {
+    invariant powers.size == min(first, parsed.rules.size)
+      and report.are_for_the_rules(parsed, powers)
+
+    batch = parsed.rules[first..min(first + batch_size, parsed.rules.size)]
+    for at, findings in take parallel.map(batch, rule => examine(parsed, rule, list_size)) {
+      invariant powers.size == first + at and report.are_for_the_rules(parsed, powers)
+
       if not powers.is_empty() { add("\n") }
       add("{findings.summary}\n{report.minimal_heading(findings.minimal)}")
       for coalitions in findings.minimal.smallest.chunks(lines_at_a_time) {

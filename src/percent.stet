@@ -7,7 +7,11 @@ pub data Fraction { part: i128, whole: i128 } where 0 <= part <= whole, whole > 
 
 pub fn Fraction.new(part: i128, whole: i128) -> Fraction { Fraction { part, whole } }
 
-pub fn Fraction.percent(self) -> Text { "{@points()}%" }
+pub fn Fraction.percent(self) -> Text {
+  claim result.ends_with("%")
+
+  "{@points()}%"
+}
 
 // Gives the difference in percentage points. It's taken before any rounding.
 pub fn shift(before: Fraction, after: Fraction) -> Text {

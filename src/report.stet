@@ -4,16 +4,20 @@ import ./coalitions { Coalition }
 import ./minimal { Minimal }
 import ./percent { Fraction }
 import ./power { Power }
+import ./proofs/counting { never_decisive_means_powerless }
 import ./senate { Rule, Senate }
 import ./tallies { Tallies }
+import ./voting { changes_no_outcome, count_decisive }
 
 pub fn rule_summary(senate: Senate, rule: Rule, power: Power) -> Text {
+  proved require power.is_exact(senate.weights, rule.thresholds)
+
   coalition_count = 1 << senate.names.size
   """
     Rule "{rule.name}" needs {in_words(rule.thresholds)}.
     Winning coalitions: {power.winning.with_commas()} of {coalition_count.with_commas()}
 
-    {power_table(senate, power)}
+    {power_table(senate, rule, power)}
     """
 }
 
@@ -45,23 +49,45 @@ pub fn coalition_lines(senate: Senate, coalitions: [Coalition]) -> Text {
   lines
 }
 
-// Compares two of the senate's rules. There's a Power for each rule.
+// Each Power is for the senate's rule in the same position.
+pub spec fn are_for_the_rules(senate: Senate, powers: [Power]) -> Bool {
+  powers.size <= senate.rules.size
+    and every at, power in powers { power.is_exact(senate.weights, senate.rules[at].thresholds) }
+}
+
+// Compares two of the senate's rules.
 pub fn comparison(senate: Senate, powers: [Power], from: Size, to: Size) -> Text {
+  proved require are_for_the_rules(senate, powers)
+
   var rows: List<List<Text>> = [["Bloc", "Before", "After", "Shift in points"]]
-  for bloc, name in senate.names {
-    rows.push([
-      name,
-      share_text(powers[from], bloc),
-      share_text(powers[to], bloc),
-      percent.shift(share(powers[from], bloc), share(powers[to], bloc)),
-    ])
-  }
+  for bloc in 0..senate.names.size { rows.push(comparison_row(senate, powers, from, to, bloc)) }
 
   """
     How power shifts from "{senate.rules[from].name}" to "{senate.rules[to].name}":
 
     {unicode.format_table(rows, [:left, :right, :right, :right])}
     """
+}
+
+fn comparison_row(senate: Senate, powers: [Power], from: Size, to: Size, bloc: Size) -> List<Text> {
+  proved require are_for_the_rules(senate, powers) and bloc < senate.names.size
+  claim result.size == 4 and result[0] == senate.names[bloc]
+  claim (result[1] == "powerless")
+    == changes_no_outcome(senate.weights, senate.rules[from].thresholds, bloc)
+  claim (result[2] == "powerless")
+    == changes_no_outcome(senate.weights, senate.rules[to].thresholds, bloc)
+
+  proof if from < powers.size and to < powers.size {
+    never_decisive_means_powerless(senate.weights, senate.rules[from].thresholds, bloc)
+    never_decisive_means_powerless(senate.weights, senate.rules[to].thresholds, bloc)
+  }
+
+  [
+    senate.names[bloc],
+    share_text(powers[from], bloc),
+    share_text(powers[to], bloc),
+    percent.shift(share(powers[from], bloc), share(powers[to], bloc)),
+  ]
 }
 
 fn in_words(tallies: Tallies) -> Text {
@@ -73,29 +99,40 @@ fn counted(count: Int, noun: Str) -> Text {
   "{count.with_commas()} {noun}{if count == 1 { "" } else { "s" }}"
 }
 
-fn power_table(senate: Senate, power: Power) -> Text {
-  coalitions_with_a_bloc = 1 << (senate.names.size - 1)
+fn power_table(senate: Senate, rule: Rule, power: Power) -> Text {
+  proved require power.is_exact(senate.weights, rule.thresholds)
+
   var rows: List<List<Text>> = [
     ["Bloc", "Seats", "Regions", "Committees", "Decisive", "How often", "Power"],
   ]
 
-  for bloc, name in senate.names {
-    weight = senate.weights[bloc]
-    rows.push([
-      name,
-      weight.seats.with_commas(),
-      weight.regions.with_commas(),
-      weight.committees.with_commas(),
-      power.decisive[bloc].with_commas(),
-      Fraction(power.decisive[bloc], coalitions_with_a_bloc).percent(),
-      share_text(power, bloc),
-    ])
-  }
-
+  for bloc in 0..senate.names.size { rows.push(power_row(senate, proof_only(rule), power, bloc)) }
   unicode.format_table(rows, [:left, :right, :right, :right, :right, :right, :right])
 }
 
+fn power_row(senate: Senate, rule: ProofOnly<Rule>, power: Power, bloc: Size) -> List<Text> {
+  proved require power.is_exact(senate.weights, rule.thresholds) and bloc < senate.names.size
+  claim result.size == 7 and result[0] == senate.names[bloc]
+  claim result[4] == decimal_with_commas(count_decisive(senate.weights, rule.thresholds, bloc))
+  claim (result[6] == "powerless") == changes_no_outcome(senate.weights, rule.thresholds, bloc)
+
+  proof never_decisive_means_powerless(senate.weights, rule.thresholds, bloc)
+  coalitions_with_a_bloc = 1 << (senate.names.size - 1)
+  weight = senate.weights[bloc]
+  [
+    senate.names[bloc],
+    weight.seats.with_commas(),
+    weight.regions.with_commas(),
+    weight.committees.with_commas(),
+    power.decisive[bloc].with_commas(),
+    Fraction(power.decisive[bloc], coalitions_with_a_bloc).percent(),
+    share_text(power, bloc),
+  ]
+}
+
 fn share_text(power: Power, bloc: Int) -> Text {
+  claim (result == "powerless") == (power.decisive[bloc] == 0)
+
   if power.decisive[bloc] == 0 { "powerless" } else { share(power, bloc).percent() }
 }
 

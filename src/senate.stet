@@ -18,8 +18,11 @@ pub type Senate {
   pub readonly weights: List<Tallies>,
   pub readonly rules: List<Rule>,
 }
+  claim 1 <= @weights.size <= max_blocs and @names.size == @weights.size
 
 pub fn Senate.game(self, rule: Rule) -> Game {
+  claim result.weights == @weights and result.thresholds == rule.thresholds
+
   Game(@weights, rule.thresholds) else panic("parse refuses a rule that doesn't fit")
 }
 
