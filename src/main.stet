@@ -9,6 +9,7 @@ import ./minimal { Minimal }
 import ./power { Power }
 import ./report
 import ./senate { Rule, Senate }
+import ./voting { count_minimal, wins_with_nobody_to_spare }
 
 // Reports how often each voting bloc is decisive. The input has up to 30 blocs, and one or more
 // rules. Later rules are compared with the first. Each line gives seats, regions and committees:
@@ -34,6 +35,10 @@ type Findings { power: Power, summary: Text, minimal: Minimal }
 
 fn examine(parsed: Senate, rule: Rule, list_size: Size) -> Findings {
   claim result.power.is_exact(parsed.weights, rule.thresholds)
+  claim result.minimal.count == count_minimal(parsed.weights, rule.thresholds)
+  claim every coalition in result.minimal.smallest {
+    wins_with_nobody_to_spare(parsed.weights, rule.thresholds, coalition)
+  }
 
   game = parsed.game(rule)
   (found, measured) =
@@ -52,10 +57,12 @@ fn print_report(parsed: Senate, list_size: Size, add: fn([u8]) fails io.Error) {
     for at, findings in take parallel.map(batch, rule => examine(parsed, rule, list_size)) {
       invariant powers.size == first + at and report.are_for_the_rules(parsed, powers)
 
+      spec rule = batch[at]
+      heading = report.minimal_heading(proof_only(parsed), proof_only(rule), findings.minimal)
       if not powers.is_empty() { add("\n") }
-      add("{findings.summary}\n{report.minimal_heading(findings.minimal)}")
+      add("{findings.summary}\n{heading}")
       for coalitions in findings.minimal.smallest.chunks(lines_at_a_time) {
-        add(report.coalition_lines(parsed, coalitions))
+        add(report.coalition_lines(parsed, proof_only(rule), coalitions))
       }
 
       powers.push(findings.power)

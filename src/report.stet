@@ -1,4 +1,6 @@
 // The text that the command prints.
+part proofs/report
+
 import unicode
 import ./coalitions { Coalition }
 import ./minimal { Minimal }
@@ -7,7 +9,9 @@ import ./power { Power }
 import ./proofs/counting { never_decisive_means_powerless }
 import ./senate { Rule, Senate }
 import ./tallies { Tallies }
-import ./voting { changes_no_outcome, count_decisive }
+import ./voting {
+  changes_no_outcome, count_decisive, count_minimal, is_member, wins_with_nobody_to_spare,
+}
 
 pub fn rule_summary(senate: Senate, rule: Rule, power: Power) -> Text {
   proved require power.is_exact(senate.weights, rule.thresholds)
@@ -21,7 +25,9 @@ pub fn rule_summary(senate: Senate, rule: Rule, power: Power) -> Text {
     """
 }
 
-pub fn minimal_heading(found: Minimal) -> Text {
+pub fn minimal_heading(senate: ProofOnly<Senate>, rule: ProofOnly<Rule>, found: Minimal) -> Text {
+  proved require found.count == count_minimal(senate.weights, rule.thresholds)
+
   listed = found.smallest.size
   note = if 0 < listed < found.count {
     " (the first {listed.with_commas()}, smallest first)"
@@ -32,21 +38,59 @@ pub fn minimal_heading(found: Minimal) -> Text {
   "Minimal winning coalitions: {found.count.with_commas()}{note}\n"
 }
 
-pub fn coalition_lines(senate: Senate, coalitions: [Coalition]) -> Text {
-  var lines = ""
-  for coalition in coalitions {
-    lines.add(if coalition == 0 { "  (no blocs at all)" } else { "  " })
-    var left = coalition
-    while left != 0 {
-      lines.add(senate.names[left.trailing_zeros()])
-      left &= left - 1
-      if left != 0 { lines.add(" + ") }
-    }
+// The members' names in the senate's order, from this bloc on, with a plus between each two.
+spec fn names_from(names: [Text], coalition: Coalition, bloc: Int) -> [u8] {
+  decreases names.size - bloc
 
-    lines.push('\n')
+  if bloc < 0 or bloc >= names.size { return [] }
+  later = names_from(names, coalition, bloc + 1)
+  if not is_member(coalition, bloc) { return later }
+  is_last = coalition < 2 << bloc
+  if is_last { names[bloc].bytes } else { names[bloc].bytes + " + ".bytes + later }
+}
+
+spec fn line_for(names: [Text], coalition: Coalition) -> [u8] {
+  members = if coalition == 0 { "(no blocs at all)".bytes } else { names_from(names, coalition, 0) }
+  "  ".bytes + members + "\n".bytes
+}
+
+pub fn coalition_lines(senate: Senate, rule: ProofOnly<Rule>, coalitions: [Coalition]) -> Text {
+  proved require every coalition in coalitions {
+    wins_with_nobody_to_spare(senate.weights, rule.thresholds, coalition)
+  }
+
+  claim result.bytes == coalitions.flat_map(coalition => line_for(senate.names, coalition))
+
+  var lines = ""
+  for done, coalition in coalitions {
+    invariant lines.bytes == coalitions[..done].flat_map(its => line_for(senate.names, its))
+
+    add_line(edit lines, senate.names, coalition)
   }
 
   lines
+}
+
+inline fn add_line(edit lines: Text, names: [Text], coalition: Coalition) {
+  claim lines.bytes == (old lines).bytes + line_for(names, coalition)
+
+  lines.add(if coalition == 0 { "  (no blocs at all)" } else { "  " })
+  spec whole = lines.bytes + names_from(names, coalition, 0)
+  var left = coalition
+  proof outsiders_are_skipped(names, coalition, 0, left.trailing_zeros())
+  while left != 0 {
+    invariant left == 0 or is_rest_of(coalition, left)
+    invariant lines.bytes + names_from(names, coalition, left.trailing_zeros()) == whole
+
+    bloc = left.trailing_zeros()
+    lines.add(names[bloc])
+    proof the_lowest_is_named_next(coalition, left)
+    left &= left - 1
+    if left != 0 { lines.add(" + ") }
+    proof outsiders_are_skipped(names, coalition, bloc + 1, left.trailing_zeros())
+  }
+
+  lines.push('\n')
 }
 
 // Each Power is for the senate's rule in the same position.
