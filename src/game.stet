@@ -37,6 +37,7 @@ pub spec fn has_only_asked_tallies(weights: [Tallies], thresholds: Tallies) -> B
 // Returns none if the tallies don't fit in one word.
 pub fn Game.new(weights: [Tallies], thresholds: Tallies) -> Game? {
   require weights.size <= max_blocs
+  claim never panics
   claim if result is some(game) { game.weights == weights and game.thresholds == thresholds }
 
   // It refuses exactly the numbers that no layout has room for.
@@ -56,6 +57,7 @@ pub fn Game.new(weights: [Tallies], thresholds: Tallies) -> Game? {
   })
 
   prove held_by_all(weights).reaches(held_by_all(counted))
+  prove every weight in counted { layout.holds(weight) }
   Game {
     weights,
     thresholds,

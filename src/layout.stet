@@ -50,7 +50,12 @@ pub fn Layout.holds(self, tallies: Tallies) -> Bool {
 // Returns the number to add to a word when a bloc with these weights joins.
 pub fn Layout.pack(self, tallies: Tallies) -> u64 {
   require @holds(tallies)
+  claim never panics
   claim result == @packed(exact(tallies))
+
+  prove @joined(tallies.seats, tallies.regions, tallies.committees) < 1 << 63 by {
+    cases @seat_bits
+  }
 
   u64(tallies.seats)
     + (u64(tallies.regions) << @regions_at())

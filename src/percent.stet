@@ -24,10 +24,20 @@ pub fn shift(before: Fraction, after: Fraction) -> Text {
 // Rounds half up. But only nothing is shown as 0, and only everything as 100, so a bloc with a
 // little power never looks powerless.
 fn Fraction.points(self) -> Text {
-  hundredths = (2 * @part * hundredths_in_whole + @whole) / (2 * @whole)
+  claim (result == "0.00") == (@part == 0)
+  claim (result == "100.00") == (@part == @whole)
+
+  hundredths = @nearest_hundredths()
   if hundredths == 0 and @part > 0 { return "<0.01" }
   if hundredths == hundredths_in_whole and @part < @whole { return ">99.99" }
   "{hundredths / 100}.{Int(hundredths % 100).zero_pad(2)}"
+}
+
+fn Fraction.nearest_hundredths(self) -> i128 {
+  // It's off by at most a half, and a tie goes up.
+  claim -@whole < 2 * (result * @whole - @part * hundredths_in_whole) <= @whole
+
+  (2 * @part * hundredths_in_whole + @whole) / (2 * @whole)
 }
 
 test "a percentage is rounded, but never to nothing or to everything" {
