@@ -1,6 +1,6 @@
 #!/usr/bin/env python3
-"""Runs the built program, $PROGRAM, on random senates of 14 to 30 blocs, and checks it against a
-model that works out every coalition's outcome, and prunes and remembers nothing.
+"""Runs the built program, $PROGRAM, on random senates of 14 to 30 blocs and on extreme ones. It's
+checked against a model that works out every coalition's outcome, and prunes and remembers nothing.
 
 The model numbers a coalition with the first bloc as its highest bit. It keeps a row of outcomes for
 each coalition of the first blocs, as one large integer with a bit for each coalition of the rest.
@@ -11,8 +11,10 @@ import os
 import random
 import subprocess
 import sys
+from decimal import ROUND_HALF_UP, Decimal
 
-# The most seats, regions and committees for a bloc. Small ones make ties, and large ones fill words.
+# The most seats, regions and committees for a bloc. Small ones make ties, and large ones fill
+# the word.
 SCALES = [(2, 1, 1), (9, 9, 9), (30, 4, 3), (100, 40, 30), (10**9, 400, 20)]
 
 
@@ -39,8 +41,40 @@ def outcomes(first, rest, thresholds):
     return rows
 
 
+def columns_having(row_blocs):
+    return [as_row(k >> bit & 1 for k in range(2**row_blocs)) for bit in range(row_blocs)]
+
+
+def decisive_counts(rows, row_blocs):
+    """Counts the coalitions that win with each bloc and lose without it, in the senate's order."""
+    counts = [
+        sum((winners & members & ~(winners << 2**bit)).bit_count() for winners in rows)
+        for bit, members in enumerate(columns_having(row_blocs))
+    ]
+    for bit in range(len(rows).bit_length() - 1):
+        with_bloc = (i for i in range(len(rows)) if i >> bit & 1)
+        counts.append(sum((rows[i] & ~rows[i - 2**bit]).bit_count() for i in with_bloc))
+    return counts[::-1]
+
+
+def percent(part, whole):
+    rounded = (Decimal(100 * part) / whole).quantize(Decimal("0.01"), ROUND_HALF_UP)
+    if rounded in (0, 100) and 0 < part < whole:
+        return "<0.01%" if rounded == 0 else ">99.99%"
+    return f"{rounded}%"
+
+
+def power_table(blocs, decisive):
+    table = []
+    for i, (bloc, count) in enumerate(zip(blocs, decisive)):
+        how_often = percent(count, 2 ** (len(blocs) - 1))
+        power = percent(count, sum(decisive)) if count else "powerless"
+        table.append([str(i), *(f"{number:,}" for number in (*bloc, count)), how_often, power])
+    return table
+
+
 def minimal_rows(rows, row_blocs):
-    having = [as_row(k >> bit & 1 for k in range(2**row_blocs)) for bit in range(row_blocs)]
+    having = columns_having(row_blocs)
     for i, winners in enumerate(rows):
         has_spare = 0
         for bit, members in enumerate(having):
@@ -69,6 +103,7 @@ def check(blocs, thresholds):
     senate += "".join("bloc %d: %d %d %d\n" % (i, *bloc) for i, bloc in enumerate(blocs))
     row_blocs = len(blocs) // 2
     winners = outcomes(blocs[:-row_blocs], blocs[-row_blocs:], thresholds)
+    table = power_table(blocs, decisive_counts(winners, row_blocs))
     minimal = list(minimal_rows(winners, row_blocs))
     counts = [f"{sum(map(int.bit_count, rows)):,}" for rows in (winners, minimal)]
     smallest = list(itertools.islice(in_order(minimal, row_blocs, len(blocs)), 3000))
@@ -76,10 +111,12 @@ def check(blocs, thresholds):
     # The shorter the list, the more the search prunes, and the more it relies on remembered counts.
     for listed in (0, 1, 10, 3000):
         command = [os.environ["PROGRAM"], "--list", str(listed)]
-        run = subprocess.run(command, input=senate, capture_output=True, text=True, check=True)
+        run = subprocess.run(command, input=senate, capture_output=True, text=True)
+        assert (run.returncode, run.stderr) == (0, ""), f"{run.stderr}--list {listed}\n{senate}"
         lines = run.stdout.splitlines()
         heading, *coalitions = lines[5 + len(blocs):]
         assert [lines[1].split()[2], heading.split()[3]] == counts, f"--list {listed}\n{senate}"
+        assert [line.split() for line in lines[4:4 + len(blocs)]] == table, senate
         assert coalitions == smallest[:listed], f"--list {listed}\n{senate}"
 
 
@@ -90,8 +127,36 @@ def check_random(rng, bloc_count, scale):
     check(blocs, tuple(int(share * sum(amounts)) for share, amounts in zip(shares, zip(*blocs))))
 
 
+def extreme_amounts(rng, bloc_count, bits):
+    """Shares out a total that fills a field of this many bits, in one of several lopsided ways."""
+    total = 2**bits - 1
+    others = rng.choice([
+        [0] * (bloc_count - 1),
+        [total // bloc_count] * (bloc_count - 1),
+        [total >> (i + 1) for i in range(bloc_count - 1)],
+        [min(rng.randint(0, 3), total // bloc_count) for _ in range(bloc_count - 1)],
+        [rng.randint(0, total // bloc_count) for _ in range(bloc_count - 1)],
+    ])
+    return rng.sample(others + [total - sum(others)], bloc_count)
+
+
+# The proofs are about runs that finish, so these look for an overflow or a hang at the limits.
+def check_extreme(rng, bloc_count):
+    low, high = sorted(rng.choice([0, 61, rng.randint(0, 61)]) for _ in range(2))
+    widths = rng.choice([(low, high - low, 61 - high), rng.choices(range(12), k=3)])
+    tallies = [extreme_amounts(rng, bloc_count, bits) for bits in widths]
+    thresholds = []
+    for amounts in tallies:
+        met = sum(amount for amount in amounts if rng.random() < 0.5)
+        threshold = rng.choice([0, 1, met, met, met + 1, sum(amounts)])
+        thresholds.append(min(threshold, sum(amounts)))
+    check(list(zip(*tallies)), tuple(thresholds))
+
+
 rng = random.Random(int(sys.argv[1]) if len(sys.argv) > 1 else 1)
 for bloc_count, scale in itertools.product(range(14, 27), SCALES):
     check_random(rng, bloc_count, scale)
 for bloc_count, scale in zip((27, 30, 28, 29, 30), SCALES):
     check_random(rng, bloc_count, scale)
+for bloc_count in list(range(2, 21)) * 15 + [24, 27]:
+    check_extreme(rng, bloc_count)

@@ -23,6 +23,11 @@ expect_exit 0 "$PROGRAM" in
 expect_text out '^Large .* 2 +100.00% +100.00%$'
 expect_text out '^Small .* 0 +0.00% +powerless$'
 
+if [ -c /dev/full ]; then
+  expect_exit 101 sh -c '"$PROGRAM" in > /dev/full'
+  expect_text err 'the output is incomplete'
+fi
+
 echo 'bloc Large: 2 1' > in
 expect_exit 1 "$PROGRAM" in
 expect_text err 'line 1: expected three whole numbers'
