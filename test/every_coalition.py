@@ -6,11 +6,13 @@ The model numbers a coalition with the first bloc as its highest bit. It keeps a
 each coalition of the first blocs, as one large integer with a bit for each coalition of the rest.
 To try other senates by hand, pass a seed.
 """
+import functools
 import itertools
 import os
 import random
 import subprocess
 import sys
+from collections import Counter
 from decimal import ROUND_HALF_UP, Decimal
 
 # The most seats, regions and committees for a bloc. Small ones make ties, and large ones fill
@@ -41,19 +43,26 @@ def outcomes(first, rest, thresholds):
     return rows
 
 
+@functools.cache
 def columns_having(row_blocs):
     return [as_row(k >> bit & 1 for k in range(2**row_blocs)) for bit in range(row_blocs)]
 
 
 def decisive_counts(rows, row_blocs):
     """Counts the coalitions that win with each bloc and lose without it, in the senate's order."""
-    counts = [
-        sum((winners & members & ~(winners << 2**bit)).bit_count() for winners in rows)
-        for bit, members in enumerate(columns_having(row_blocs))
-    ]
+    # Many rows are alike, so each kind of row, and each pair of kinds, is counted once.
+    numbers = {}
+    numbered = [numbers.setdefault(winners, len(numbers)) for winners in rows]
+    kinds = list(numbers)
+
+    counts = []
+    for bit, members in enumerate(columns_having(row_blocs)):
+        decisive = [(row & members & ~(row << 2**bit)).bit_count() for row in kinds]
+        counts.append(sum(decisive[kind] for kind in numbered))
     for bit in range(len(rows).bit_length() - 1):
         with_bloc = (i for i in range(len(rows)) if i >> bit & 1)
-        counts.append(sum((rows[i] & ~rows[i - 2**bit]).bit_count() for i in with_bloc))
+        pairs = Counter((numbered[i], numbered[i - 2**bit]) for i in with_bloc)
+        counts.append(sum(n * (kinds[a] & ~kinds[b]).bit_count() for (a, b), n in pairs.items()))
     return counts[::-1]
 
 
