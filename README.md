@@ -78,23 +78,43 @@ senate of 30 blocs has 1,073,741,824 coalitions.
 | Listing all 155 million minimal coalitions of 30 equal blocs | 30 s | 610 MB |
 
 ## What's proved, and what's tested
-Proved:
-- A layout has room for any tallies up to the totals that it was made for, and numbers are refused a
-  layout only if none has room for them.
-- In the full 64-bit word, for tallies that fit, one addition updates all three, and the mask passes
-  exactly when all three thresholds are reached. The words in the walk's lanes, which are narrower
-  or are that word's complement, are only tested.
-- The Gray code changes one bit at each step, never repeats a code, and needs only n bits for its
-  first 2^n steps.
-- Given which of the 64 combinations of six blocs win, the search's shifts find exactly the winners
-  that need all of their members among those six.
+The claims are stated in the plain sums and counts of src/voting.stet, which defines winning, being
+decisive and being minimal. Their lemmas are in src/proofs/.
 
-Checked on every run: before a coalition is listed, plain sums confirm that it wins, and that it
-loses when any one member leaves. That check is proved to mean just that, and the program would stop
-if it failed.
+Proved, for every senate and rule:
+- **Winning.** In every word that the walk uses, whether narrow or complemented, the mask passes
+  exactly when the coalition reaches all three thresholds (`Course.new`). Capping a shortfall, or
+  leaving out a tally that the rule doesn't ask for, changes no outcome. The same holds for the full
+  word, whose shortfalls are exact too (`words_decide_every_coalition`).
+- **Fitting.** Packing refuses the numbers exactly if no layout of the word has room for their
+  totals and thresholds, and it never crashes (`Game.new`).
+- **Counts.** The number of winning coalitions, and each bloc's decisive count, are what trying
+  every coalition by plain sums would give. Blocs with identical weights get identical counts
+  (`power.measure`). That covers the walk, the counter and the division among cores.
+- **Powerless.** A bloc's row has its own name and its exact count under that table's rule, and says
+  `powerless` exactly if the bloc changes no outcome (`power_row`). That word is right in a
+  comparison's Before and After too (`comparison_row`).
+- **Minimal coalitions.** Their count is exact, and one is left off the list only if the list is
+  full of earlier ones (`minimal.find`). That covers the search's pruning and its remembered counts.
+  Each line names just its coalition's members, in the senate's order (`coalition_lines`).
+- **Rounding.** A fraction is rounded half up to a hundredth of a point. Only nothing is shown as
+  0.00, and only everything as 100.00 (src/percent.stet).
+- **The Gray code** changes one bit at each step, and never repeats a code.
 
-Only tested: the walk, the counting of its winners and the search, and so that the counts are exact,
-that identical blocs get identical counts, that `powerless` is right, and that no minimal coalition
-is missed. So are reading the input and printing the report. The tests compare the program with a
-slow model on small senates. On 30 blocs, they compare it with counts from binomials, and with the
-report that its first version printed for examples/thirty.txt.
+Checked on every run, by checks that are proved to mean this. The program would stop if one failed.
+- Each listed coalition has only the senate's blocs, wins, and loses when any one member leaves.
+- A list is in order, repeats nothing, and is as long as was asked for unless it has them all.
+
+Only tested:
+- **That a run finishes.** The proofs are about the answers that are given. They don't rule out a
+  hang, or a stop at an overflow, an index out of range or one of the checks above.
+- **Reading the input,** with its errors and exit codes. The proofs start from the parsed numbers.
+- **The rest of the report.** The proofs end at a table's cells and a list's lines. They don't cover
+  the headings, the columns that repeat the weights, which fraction each percentage or shift is of,
+  how its digits are written, or how the pieces are laid out and printed.
+- **Speed.** A test asks for 50 million coalitions a second on 30 blocs.
+
+The tests compare the program with a slow model on small senates. They compare the built program
+with a second model, which works out every coalition, on random senates of up to 30 blocs and on
+lopsided ones that fill the word (test/every_coalition.py). On 30 blocs, they also compare it with
+counts from binomials, and with the report that its first version printed for examples/thirty.txt.
