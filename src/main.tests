@@ -136,6 +136,14 @@ test "the printed counts, verdicts and coalitions are the model's" (
   })
 }
 
+test "a bloc whose name has a plus isn't listed as if it were two" with scenarios {
+  input = "bloc Greens: 5 0 0\nbloc Left: 1 0 0\nbloc Greens + Left: 5 0 0\nrule R: 5 0 0"
+  with_tool(() => {
+    expect run_command("", input: input).stdout.lines().last_items(3)
+      == ["Minimal winning coalitions: 2", "  Greens", `  "Greens + Left"`]
+  })
+}
+
 test "a mistake prints one message and no report" with scenarios {
   with_tool(() => {
     expect run_command("", input: "{council}\nbloc moor: 1 1 1")
