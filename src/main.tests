@@ -144,6 +144,61 @@ test "a bloc whose name has a plus isn't listed as if it were two" with scenario
   })
 }
 
+// Pieces of names, which look like the list's own marks.
+table Piece | text: Str {
+  letter    | "a"
+  space     | " "
+  plus      | "+"
+  joint     | " + "
+  quote     | `"`
+  nobody    | "(no blocs at all)"
+}
+
+// Reads a line of the list as README.md says to.
+fn members_in(line: Str) -> List<Text> {
+  if line == "  (no blocs at all)" { return [] }
+  var members = List<Text>(), name = ""
+  for part in line.trim().split_text(" + ") {
+    name.add(part)
+    is_quoted = name.starts_with(`"`)
+    if is_quoted and name.count(`"`) % 2 == 1 {
+      name.add(" + ")
+      continue
+    }
+
+    members.push(if is_quoted { name[1..name.size - 1].replace(`""`, `"`) } else { name })
+    name = ""
+  }
+
+  members
+}
+
+test "each line of a list reads back as its own members, whatever they're called" (
+  drawn: [List<Piece>; 3],
+) with scenarios {
+  var names: List<Text> = ["b"]
+  for pieces in drawn {
+    name = pieces.first_items(5).map(piece => "{piece.text}").join("")
+    if not name.is_blank() { names.push_unique("{name.trim()}") }
+  }
+
+  // The blocs have a seat each, so each coalition is minimal for just one number of seats.
+  blocs = names.map(name => "bloc {name}: 1 0 0\n").join("")
+  rules = List.filled_by(names.size + 1, seats => "rule {seats}: {seats} 0 0\n").join("")
+  coalitions = List.filled_by(1 << names.size, members => {
+    List
+      .filled_by(names.size, bloc => bloc)
+      .filter(bloc => (members >> bloc) & 1 == 1)
+      .map(bloc => names[bloc])
+  })
+
+  with_tool(() => {
+    output = run_command("", input: blocs + rules).stdout
+    listed = output.lines().filter(line => line.starts_with("  ")).map(line => members_in(line))
+    expect listed.sorted() == coalitions.sorted()
+  })
+}
+
 test "a mistake prints one message and no report" with scenarios {
   with_tool(() => {
     expect run_command("", input: "{council}\nbloc moor: 1 1 1")
