@@ -44,6 +44,8 @@ For each rule, it prints a table and the minimal winning coalitions, which have 
 - **How often** is that count out of all the coalitions that the bloc is in.
 - **Power** is its share of all the blocs' counts (the Banzhaf index), or `powerless` if it has none.
 - `--list N` lists up to N coalitions, or 10 by default. Those of one size follow the blocs' order.
+- A list puts a name in quotes if it has a `+`, starts with a quote or is `(no blocs at all)`, and
+  doubles any quote inside. So `"Greens + Left" + Farmers` has two members.
 
 Then each later rule is compared with the first.
 
@@ -96,7 +98,8 @@ Proved, for every senate and rule:
   comparison's Before and After too (`comparison_row`).
 - **Minimal coalitions.** Their count is exact, and one is left off the list only if the list is
   full of earlier ones (`minimal.find`). That covers the search's pruning and its remembered counts.
-  Each line names just its coalition's members, in the senate's order (`coalition_lines`).
+  Each line names just its coalition's members, in the senate's order (`coalition_lines`),
+  and a name that has a plus is in quotes (`as_listed`).
 - **Rounding.** A fraction is rounded half up to a hundredth of a point. Only nothing is shown as
   0.00, and only everything as 100.00 (src/percent.stet).
 - **The Gray code** changes one bit at each step, and never repeats a code.
@@ -111,7 +114,8 @@ Only tested:
 - **Reading the input,** with its errors and exit codes. The proofs start from the parsed numbers.
 - **The rest of the report.** The proofs end at a table's cells and a list's lines. They don't cover
   the headings, the columns that repeat the weights, which fraction each percentage or shift is of,
-  how its digits are written, or how the pieces are laid out and printed.
+  how its digits are written, or how the pieces are laid out and printed. That a list's line can be
+  read in only one way is tested on drawn names.
 - **Speed.** A test asks for 50 million coalitions a second on 30 blocs.
 
 The tests compare the program with a slow model on small senates. They compare the built program

@@ -38,6 +38,20 @@ pub fn minimal_heading(senate: ProofOnly<Senate>, rule: ProofOnly<Rule>, found: 
   "Minimal winning coalitions: {found.count.with_commas()}{note}\n"
 }
 
+const nobody = "(no blocs at all)"
+
+// A list puts a name in quotes if it could be taken for other blocs, or for none.
+fn as_listed(name: Str) -> Text {
+  claim result == name or result == "\"{name.replace(`"`, `""`)}\""
+
+  // It never shows a bare plus, or looks like the empty coalition.
+  claim if result.has('+') { result.starts_with(`"`) and result.ends_with(`"`) }
+  claim result != nobody
+
+  could_mislead = name.has('+') or name.starts_with(`"`) or name == nobody
+  if could_mislead { "\"{name.replace(`"`, `""`)}\"" } else { name }
+}
+
 // The members' names in the senate's order, from this bloc on, with a plus between each two.
 spec fn names_from(names: [Text], coalition: Coalition, bloc: Int) -> [u8] {
   decreases names.size - bloc
@@ -59,13 +73,15 @@ pub fn coalition_lines(senate: Senate, rule: ProofOnly<Rule>, coalitions: [Coali
     wins_with_nobody_to_spare(senate.weights, rule.thresholds, coalition)
   }
 
-  claim result.bytes == coalitions.flat_map(coalition => line_for(senate.names, coalition))
+  claim result.bytes
+    == coalitions.flat_map(its => line_for(senate.names.map(name => as_listed(name)), its))
 
+  names = senate.names.map(name => as_listed(name))
   var lines = ""
   for done, coalition in coalitions {
-    invariant lines.bytes == coalitions[..done].flat_map(its => line_for(senate.names, its))
+    invariant lines.bytes == coalitions[..done].flat_map(its => line_for(names, its))
 
-    add_line(edit lines, senate.names, coalition)
+    add_line(edit lines, names, coalition)
   }
 
   lines
@@ -74,7 +90,8 @@ pub fn coalition_lines(senate: Senate, rule: ProofOnly<Rule>, coalitions: [Coali
 inline fn add_line(edit lines: Text, names: [Text], coalition: Coalition) {
   claim lines.bytes == (old lines).bytes + line_for(names, coalition)
 
-  lines.add(if coalition == 0 { "  (no blocs at all)" } else { "  " })
+  lines.add("  ")
+  if coalition == 0 { lines.add(nobody) }
   spec whole = lines.bytes + names_from(names, coalition, 0)
   var left = coalition
   proof outsiders_are_skipped(names, coalition, 0, left.trailing_zeros())
