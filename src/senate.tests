@@ -35,6 +35,12 @@ test "a bad line is refused, with its number" {
   expect parse([0xff]) fails Refusal { problem: :not_utf8, line_number: 1 }
 }
 
+test "a remark or a second entry after the numbers doesn't take their place" {
+  line =
+    each("bloc A: 5 0 0 # was: 1 0 0", "bloc A: 5 0 0 bloc C: 1 0 0", "rule S: 5 0 0, not: 3 0 0")
+  expect parse("bloc B: 3 0 0\nrule R: 5 0 0\n{line}") fails Refusal { line_number: 3, .. }
+}
+
 test "there are 1 to 30 blocs, and at least one rule" {
   rule = "rule R: 1 1 1\n"
   expect parse(rule + bloc_lines(30)).names.size == 30
