@@ -41,6 +41,31 @@ test "a remark or a second entry after the numbers doesn't take their place" {
   expect parse("bloc B: 3 0 0\nrule R: 5 0 0\n{line}") fails Refusal { line_number: 3, .. }
 }
 
+// What a clerk might write after an entry.
+table Extra | text: Str {
+  space     | " "
+  hash      | "#"
+  word      | "was"
+  colon     | ":"
+  number    | " 7"
+  numbers   | ": 1 2 3"
+  entry     | " bloc C: 1 2 3"
+}
+
+test "whatever follows an entry on its line, it's read as written or refused" (
+  extras: List<Extra>,
+  seats: u16,
+) {
+  name = each("A", "Article 5:2", "Plan B: 2027 or 2028", "#1")
+  after = extras.first_items(4).map(extra => "{extra.text}").join("")
+  senate = parse("rule R: 1 1 1\nbloc {name}: {seats} 0 4{after}") catch refusal {
+    expect refusal.line_number == 2 and not after.is_blank()
+    return
+  }
+
+  expect senate.names == [name] and senate.weights == [Tallies(seats, 0, 4)]
+}
+
 test "there are 1 to 30 blocs, and at least one rule" {
   rule = "rule R: 1 1 1\n"
   expect parse(rule + bloc_lines(30)).names.size == 30
