@@ -20,7 +20,8 @@
 6. Thirty blocs are measured at many millions of coalitions a second.
 
 ## Other rules
-- A name runs up to the last colon on its line. It can't have control characters.
+- A name runs up to the last colon on its line. It can't have control characters, or a colon that's
+  followed by three numbers. So a remark or a second entry after a line's numbers is refused.
 - Two blocs, or two rules, can't have names that differ only in case.
 - A threshold may be more than all the blocs have. Then nothing wins, and every bloc is powerless.
 - If all three thresholds are 0, everything wins and every bloc is powerless. The one minimal

@@ -33,6 +33,7 @@ pub table Problem | message: Str {
   unprintable     | "a name can't have a tab or another control character"
   repeated_name   | "that name is already taken"
   bad_numbers     | "expected three whole numbers, 0 or more: seats, regions and committees"
+  after_numbers   | "nothing can follow the three numbers, so put the rest on its own line"
   huge_number     | "that number is too large for one 64-bit word"
   too_many_blocs  | "a senate can have at most 30 blocs"
   too_wide        | "the three tallies need more than one 64-bit word, so count in larger units"
@@ -87,6 +88,7 @@ fn parse_line(bytes: [u8], line_number: Int) -> Entry? {
   kind = Kind.from_name(keyword) else fail Problem.unknown_line
   name = unicode.trim(heading.trim_prefix(keyword))
   if name.is_empty() { fail Problem.no_name }
+  if has_an_entrys_numbers(name) { fail Problem.after_numbers }
   if name.char_list().any(char => char.is_unsafe_to_print()) { fail Problem.unprintable }
 
   [seats, regions, committees] =
@@ -94,8 +96,20 @@ fn parse_line(bytes: [u8], line_number: Int) -> Entry? {
   Entry { kind, name, tallies: Tallies { seats, regions, committees }, line_number }
 }
 
+// A name may have colons. But if three numbers follow one, the entry ended there, and the line's
+// last colon belongs to a remark or to another entry.
+fn has_an_entrys_numbers(name: Str) -> Bool {
+  (_, some(rest)) = name.cut(':') else return false
+  rest.split(':').any(part => {
+    [seats, regions, committees, ..] = part.words().list() else return false
+    is_number(seats) and is_number(regions) and committees[0].is_digit()
+  })
+}
+
+fn is_number(word: Str) -> Bool { word.bytes.all(byte => byte.is_digit()) }
+
 fn parse_amount(word: Str) -> Amount {
-  if not word.bytes.all(byte => byte.is_digit()) { fail Problem.bad_numbers }
+  if not is_number(word) { fail Problem.bad_numbers }
   number = word.parse_digits(10) else fail Problem.huge_number
   Amount.of(number) else fail Problem.huge_number
 }

@@ -38,7 +38,10 @@ test "a bad line is refused, with its number" {
 test "a remark or a second entry after the numbers doesn't take their place" {
   line =
     each("bloc A: 5 0 0 # was: 1 0 0", "bloc A: 5 0 0 bloc C: 1 0 0", "rule S: 5 0 0, not: 3 0 0")
-  expect parse("bloc B: 3 0 0\nrule R: 5 0 0\n{line}") fails Refusal { line_number: 3, .. }
+  expect parse("bloc B: 3 0 0\nrule R: 5 0 0\n{line}") fails Refusal {
+    problem: :after_numbers,
+    line_number: 3,
+  }
 }
 
 // What a clerk might write after an entry.
