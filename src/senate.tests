@@ -69,6 +69,13 @@ test "whatever follows an entry on its line, it's read as written or refused" (
   expect senate.names == [name] and senate.weights == [Tallies(seats, 0, 4)]
 }
 
+test "a comment that ends with a lone CR doesn't hide the next bloc" {
+  expect parse("bloc B: 3 0 0\n# note\rbloc A: 5 0 0\nrule R: 3 0 0\n") fails Refusal {
+    line_number: 2,
+    ..,
+  }
+}
+
 test "there are 1 to 30 blocs, and at least one rule" {
   rule = "rule R: 1 1 1\n"
   expect parse(rule + bloc_lines(30)).names.size == 30
