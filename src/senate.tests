@@ -76,6 +76,42 @@ test "a comment that ends with a lone CR doesn't hide the next bloc" {
   }
 }
 
+// Everything that Unicode says ends a line.
+table Ending          | text: Str {
+  lf                  | "\n"
+  cr_lf               | "\r\n"
+  cr                  | "\r"
+  vertical_tab        | "\u{b}"
+  form_feed           | "\u{c}"
+  next_line           | "\u{85}"
+  line_separator      | "\u{2028}"
+  paragraph_separator | "\u{2029}"
+}
+
+type Line = blank | comment | bloc | rule
+
+test "however its lines end, an input is refused or has all its entries" (
+  lines: List<(Line, Ending)>,
+) {
+  drawn = lines.first_items(6)
+  var input = "bloc B: 1 1 1\nrule R: 1 1 1\n"
+  for at, (line, ending) in drawn {
+    input.add(match line {
+      :blank => ending.text
+      :comment => "# note{ending.text}"
+      :bloc | :rule => "{line.name} {at}: 1 1 1{ending.text}"
+    })
+  }
+
+  senate = parse(input) catch _ {
+    expect drawn.any(((_, ending)) => ending is not :lf | :cr_lf)
+    return
+  }
+
+  expect senate.names.size == 1 + drawn.count(((line, _)) => line is :bloc)
+  expect senate.rules.size == 1 + drawn.count(((line, _)) => line is :rule)
+}
+
 test "there are 1 to 30 blocs, and at least one rule" {
   rule = "rule R: 1 1 1\n"
   expect parse(rule + bloc_lines(30)).names.size == 30
