@@ -22,6 +22,8 @@
 ## Other rules
 - A name runs up to the last colon on its line. It can't have control characters, or a colon that's
   followed by three numbers. So a remark or a second entry after a line's numbers is refused.
+- Lines end with LF or CR LF. Any other line break in the middle of a line is refused, even in a
+  comment.
 - Two blocs, or two rules, can't have names that differ only in case.
 - A threshold may be more than all the blocs have. Then nothing wins, and every bloc is powerless.
 - If all three thresholds are 0, everything wins and every bloc is powerless. The one minimal

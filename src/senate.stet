@@ -28,6 +28,7 @@ pub fn Senate.game(self, rule: Rule) -> Game {
 
 pub table Problem | message: Str {
   not_utf8        | "this isn't UTF-8 text"
+  odd_line_break  | "a line has to end with LF or CR LF, and this has another kind of line break"
   unknown_line    | "expected `bloc NAME: SEATS REGIONS COMMITTEES`, or the same with `rule`"
   no_name         | "expected a name before the colon"
   unprintable     | "a name can't have a tab or another control character"
@@ -81,6 +82,9 @@ pub fn parse(input: [u8]) -> Senate {
 // Returns none for a blank line or a comment.
 fn parse_line(bytes: [u8], line_number: Int) -> Entry? {
   line = unicode.trim(bytes.utf8() else fail Problem.not_utf8)
+
+  // An editor may show what follows such a break as its own line, so a comment mustn't hide it.
+  if line.chars.any(char => is_line_break(char)) { fail Problem.odd_line_break }
   if line.is_empty() or line.starts_with("#") { return none }
 
   (heading, some(numbers)) = line.cut_last(':') else fail Problem.unknown_line
@@ -95,6 +99,8 @@ fn parse_line(bytes: [u8], line_number: Int) -> Entry? {
     numbers.words().map(word => parse_amount(word)) else fail Problem.bad_numbers
   Entry { kind, name, tallies: Tallies { seats, regions, committees }, line_number }
 }
+
+fn is_line_break(char: Char) -> Bool { char is '\n'..='\r' | '\u{85}' | '\u{2028}' | '\u{2029}' }
 
 // A name may have colons. But if three numbers follow one, the entry ended there, and the line's
 // last colon belongs to a remark or to another entry.

@@ -38,10 +38,8 @@ test "a bad line is refused, with its number" {
 test "a remark or a second entry after the numbers doesn't take their place" {
   line =
     each("bloc A: 5 0 0 # was: 1 0 0", "bloc A: 5 0 0 bloc C: 1 0 0", "rule S: 5 0 0, not: 3 0 0")
-  expect parse("bloc B: 3 0 0\nrule R: 5 0 0\n{line}") fails Refusal {
-    problem: :after_numbers,
-    line_number: 3,
-  }
+  input = "bloc B: 3 0 0\nrule R: 5 0 0\n{line}"
+  expect parse(input) fails Refusal { problem: :after_numbers, line_number: 3 }
 }
 
 // What a clerk might write after an entry.
@@ -70,10 +68,8 @@ test "whatever follows an entry on its line, it's read as written or refused" (
 }
 
 test "a comment that ends with a lone CR doesn't hide the next bloc" {
-  expect parse("bloc B: 3 0 0\n# note\rbloc A: 5 0 0\nrule R: 3 0 0\n") fails Refusal {
-    line_number: 2,
-    ..,
-  }
+  input = "bloc B: 3 0 0\n# note\rbloc A: 5 0 0\nrule R: 3 0 0\n"
+  expect parse(input) fails Refusal { problem: :odd_line_break, line_number: 2 }
 }
 
 // Everything that Unicode says ends a line.
