@@ -108,6 +108,11 @@ test "however its lines end, an input is refused or has all its entries" (
   expect senate.rules.size == 1 + drawn.count(((line, _)) => line is :rule)
 }
 
+test "a bloc that's too large for the word is blamed, and not the rule" {
+  input = "rule R: 1 1 1\nbloc A: 1 1 1\nbloc B: 2000000 2000000 2000000\nbloc C: 1 1 1"
+  expect parse(input) fails Refusal { problem: :too_wide, line_number: 3 }
+}
+
 test "there are 1 to 30 blocs, and at least one rule" {
   rule = "rule R: 1 1 1\n"
   expect parse(rule + bloc_lines(30)).names.size == 30
