@@ -113,6 +113,35 @@ test "a bloc that's too large for the word is blamed, and not the rule" {
   expect parse(input) fails Refusal { problem: :too_wide, line_number: 3 }
 }
 
+// Three numbers of about this many bits are near what a word can hold.
+type Bits = Int where 17 <= it <= 22
+
+test "numbers that don't fit are blamed on the first bloc that's too much, or else the first rule" (
+  entries: [[Bits; 3]; 5],
+) {
+  var lines = List<Text>(), totals = [0; 3], blamed: Int? = none
+  for at, bits in entries {
+    is_bloc = at < 3
+    lines.push(
+      "{if is_bloc { "bloc" } else { "rule" }} {at}: {bits.map(n => "{1 << n}").join(" ")}"
+    )
+    var width = 0
+    for tally in 0..3 {
+      if is_bloc { totals[tally] += 1 << bits[tally] }
+      width += max(u64(totals[tally]).bit_width(), bits[tally] + 1)
+    }
+
+    if width > 61 and blamed is none { blamed = lines.size }
+  }
+
+  _ = parse(lines.join("\n")) catch refusal {
+    expect refusal == Refusal { problem: :too_wide, line_number: blamed }
+    return
+  }
+
+  expect blamed is none
+}
+
 test "there are 1 to 30 blocs, and at least one rule" {
   rule = "rule R: 1 1 1\n"
   expect parse(rule + bloc_lines(30)).names.size == 30
