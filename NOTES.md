@@ -30,4 +30,6 @@
   winning coalition is listed as `(no blocs at all)`.
 - Percentages are rounded half up. One that would be rounded to 0 or 100 is shown as `<0.01%` or
   `>99.99%`. A shift is worked out before rounding, and a powerless bloc has a share of 0 in it.
+- If the numbers don't fit in the word, the message names the first bloc that takes the totals past
+  it. If the blocs fit, it names the first rule that doesn't.
 - If any line is refused, no report is printed, even for the rules that were fine.

@@ -68,6 +68,12 @@ pub fn parse(input: [u8]) -> Senate {
   if blocs.is_empty() { fail Refusal { problem: :no_blocs, line_number: none } }
   if rules.is_empty() { fail Refusal { problem: :no_rules, line_number: none } }
   weights = blocs.map(bloc => bloc.tallies)
+  for at, bloc in blocs {
+    if Game(weights[..at + 1], Tallies(0, 0, 0)) is none {
+      fail Refusal { problem: :too_wide, line_number: bloc.line_number }
+    }
+  }
+
   if rules.first_where(rule => Game(weights, rule.tallies) is none) is some(rule) {
     fail Refusal { problem: :too_wide, line_number: rule.line_number }
   }
