@@ -14,6 +14,7 @@ import subprocess
 import sys
 from collections import Counter
 from decimal import ROUND_HALF_UP, Decimal
+from fractions import Fraction
 
 # The most seats, regions and committees for a bloc. Small ones make ties, and large ones fill
 # the word.
@@ -107,14 +108,24 @@ def in_order(rows, row_blocs, bloc_count):
             yield "  " + (" + ".join(names) or "(no blocs at all)")
 
 
+def as_input(blocs, rules):
+    senate = "".join("rule R%d: %d %d %d\n" % (i, *rule) for i, rule in enumerate(rules))
+    return senate + "".join("bloc %d: %d %d %d\n" % (i, *bloc) for i, bloc in enumerate(blocs))
+
+
+def in_words(thresholds):
+    nouns = ("seat", "region", "committee")
+    counted = (f"{n:,} {noun}{'s' * (n != 1)}" for n, noun in zip(thresholds, nouns))
+    return "{}, {} and {}".format(*counted)
+
+
 def check(blocs, thresholds):
-    senate = "rule R: %d %d %d\n" % thresholds
-    senate += "".join("bloc %d: %d %d %d\n" % (i, *bloc) for i, bloc in enumerate(blocs))
+    senate = as_input(blocs, [thresholds])
     row_blocs = len(blocs) // 2
     winners = outcomes(blocs[:-row_blocs], blocs[-row_blocs:], thresholds)
     table = power_table(blocs, decisive_counts(winners, row_blocs))
     minimal = list(minimal_rows(winners, row_blocs))
-    counts = [f"{sum(map(int.bit_count, rows)):,}" for rows in (winners, minimal)]
+    winning_count, minimal_count = (sum(map(int.bit_count, rows)) for rows in (winners, minimal))
     smallest = list(itertools.islice(in_order(minimal, row_blocs, len(blocs)), 3000))
 
     # The shorter the list, the more the search prunes, and the more it relies on remembered counts.
@@ -124,16 +135,61 @@ def check(blocs, thresholds):
         assert (run.returncode, run.stderr) == (0, ""), f"{run.stderr}--list {listed}\n{senate}"
         lines = run.stdout.splitlines()
         heading, *coalitions = lines[5 + len(blocs):]
-        assert [lines[1].split()[2], heading.split()[3]] == counts, f"--list {listed}\n{senate}"
+        note = f" (the first {listed:,}, smallest first)" if 0 < listed < minimal_count else ""
+        assert [*lines[:2], heading] == [
+            f'Rule "R0" needs {in_words(thresholds)}.',
+            f"Winning coalitions: {winning_count:,} of {2 ** len(blocs):,}",
+            f"Minimal winning coalitions: {minimal_count:,}{note}",
+        ], f"--list {listed}\n{senate}"
         assert [line.split() for line in lines[4:4 + len(blocs)]] == table, senate
         assert coalitions == smallest[:listed], f"--list {listed}\n{senate}"
 
 
-def check_random(rng, bloc_count, scale):
-    blocs = [tuple(rng.randint(0, most) for most in scale) for _ in range(bloc_count)]
+def random_blocs(rng, bloc_count, scale):
+    return [tuple(rng.randint(0, most) for most in scale) for _ in range(bloc_count)]
+
+
+def random_rule(rng, blocs):
     asked = rng.sample(range(3), rng.choice([1, 2, 3, 3]))
     shares = [rng.uniform(0.1, 0.8) if tally in asked else 0 for tally in range(3)]
-    check(blocs, tuple(int(share * sum(amounts)) for share, amounts in zip(shares, zip(*blocs))))
+    return tuple(int(share * sum(amounts)) for share, amounts in zip(shares, zip(*blocs)))
+
+
+def check_random(rng, bloc_count, scale):
+    blocs = random_blocs(rng, bloc_count, scale)
+    check(blocs, random_rule(rng, blocs))
+
+
+def shares_of_power(blocs, thresholds):
+    row_blocs = len(blocs) // 2
+    winners = outcomes(blocs[:-row_blocs], blocs[-row_blocs:], thresholds)
+    decisive = decisive_counts(winners, row_blocs)
+    return [Fraction(count, sum(decisive) or 1) for count in decisive]
+
+
+def comparison_row(bloc, before, after):
+    cells = [percent(*its.as_integer_ratio()) if its else "powerless" for its in (before, after)]
+    points = percent(*abs(after - before).as_integer_ratio()).rstrip("%")
+    shift = ["none"] if after == before else ["up" if after > before else "down", points]
+    return [str(bloc), *cells, *shift]
+
+
+def check_shifts(rng, bloc_count, scale):
+    blocs = random_blocs(rng, bloc_count, scale)
+    first = random_rule(rng, blocs)
+    # One more seat shifts power very little, and needing nothing takes it all away.
+    later = [random_rule(rng, blocs), (first[0] + 1, *first[1:]), first, (0, 0, 0)]
+    senate = as_input(blocs, [first, *later])
+    command = [os.environ["PROGRAM"]]
+    run = subprocess.run(command, input=senate, capture_output=True, text=True, check=True)
+
+    before = shares_of_power(blocs, first)
+    comparisons = run.stdout.split("\nHow power shifts ")[1:]
+    for number, (rule, comparison) in enumerate(zip(later, comparisons, strict=True), start=1):
+        lines = comparison.splitlines()
+        rows = map(comparison_row, itertools.count(), before, shares_of_power(blocs, rule))
+        assert lines[0] == f'from "R0" to "R{number}":', senate
+        assert [line.split() for line in lines[3:]] == list(rows), f"R{number}\n{senate}"
 
 
 def extreme_amounts(rng, bloc_count, bits):
@@ -169,3 +225,5 @@ for bloc_count, scale in zip((27, 30, 28, 29, 30), SCALES):
     check_random(rng, bloc_count, scale)
 for bloc_count in list(range(2, 21)) * 15 + [24, 27]:
     check_extreme(rng, bloc_count)
+for bloc_count, scale in itertools.product(range(2, 23, 2), SCALES):
+    check_shifts(rng, bloc_count, scale)
