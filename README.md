@@ -94,14 +94,16 @@ Proved, for every senate and rule:
   every coalition by plain sums would give. Blocs with identical weights get identical counts
   (`power.measure`). That covers the walk, the counter and the division among cores.
 - **Powerless.** A bloc's row has its own name and its exact count under that table's rule, and says
-  `powerless` exactly if the bloc changes no outcome (`power_row`). That word is right in a
-  comparison's Before and After too (`comparison_row`).
+  `powerless`, and 0.00% of the time, exactly if the bloc changes no outcome (`power_row`). That
+  word is right in a comparison's Before and After too. A bloc that stops being powerless is shown
+  as going up, and one that ends powerless never is (`comparison_row`).
 - **Minimal coalitions.** Their count is exact, and one is left off the list only if the list is
   full of earlier ones (`minimal.find`). That covers the search's pruning and its remembered counts.
   Each line names just its coalition's members, in the senate's order (`coalition_lines`),
   and a name that has a plus is in quotes (`as_listed`).
 - **Rounding.** A fraction is rounded half up to a hundredth of a point. Only nothing is shown as
-  0.00, and only everything as 100.00 (src/percent.stet).
+  0.00%, and only everything as 100.00%. The shift between two fractions is `none` exactly if
+  they're equal, and `up` exactly if the second is larger (src/percent.stet).
 - **The Gray code** changes one bit at each step, and never repeats a code.
 
 Checked on every run, by checks that are proved to mean this. The program would stop if one failed.
@@ -120,5 +122,6 @@ Only tested:
 
 The tests compare the program with a slow model on small senates. They compare the built program
 with a second model, which works out every coalition, on random senates of up to 30 blocs and on
-lopsided ones that fill the word (test/every_coalition.py). On 30 blocs, they also compare it with
-counts from binomials, and with the report that its first version printed for examples/thirty.txt.
+lopsided ones that fill the word (test/every_coalition.py). That covers the headings too, and the
+shifts between rules for up to 22 blocs. On 30 blocs, they also compare it with counts from
+binomials, and with the report that its first version printed for examples/thirty.txt.

@@ -9,12 +9,17 @@ pub fn Fraction.new(part: i128, whole: i128) -> Fraction { Fraction { part, whol
 
 pub fn Fraction.percent(self) -> Text {
   claim result.ends_with("%")
+  claim (result == "0.00%") == (@part == 0)
+  claim (result == "100.00%") == (@part == @whole)
 
   "{@points()}%"
 }
 
 // Gives the difference in percentage points. It's taken before any rounding.
 pub fn shift(before: Fraction, after: Fraction) -> Text {
+  claim (result == "none") == (after.part * before.whole == before.part * after.whole)
+  claim result.starts_with("up") == (after.part * before.whole > before.part * after.whole)
+
   gain = after.part * before.whole - before.part * after.whole
   if gain == 0 { return "none" }
   size = Fraction(gain.abs(), before.whole * after.whole)

@@ -138,6 +138,10 @@ fn comparison_row(senate: Senate, powers: [Power], from: Size, to: Size, bloc: S
   claim (result[2] == "powerless")
     == changes_no_outcome(senate.weights, senate.rules[to].thresholds, bloc)
 
+  // A shift runs from Before to After, and not the other way.
+  claim if result[2] == "powerless" { not result[3].starts_with("up") }
+  claim if result[1] == "powerless" { result[3].starts_with("up") == (result[2] != "powerless") }
+
   proof if from < powers.size and to < powers.size {
     never_decisive_means_powerless(senate.weights, senate.rules[from].thresholds, bloc)
     never_decisive_means_powerless(senate.weights, senate.rules[to].thresholds, bloc)
@@ -175,6 +179,7 @@ fn power_row(senate: Senate, rule: ProofOnly<Rule>, power: Power, bloc: Size) ->
   proved require power.is_exact(senate.weights, rule.thresholds) and bloc < senate.names.size
   claim result.size == 7 and result[0] == senate.names[bloc]
   claim result[4] == decimal_with_commas(count_decisive(senate.weights, rule.thresholds, bloc))
+  claim (result[5] == "0.00%") == changes_no_outcome(senate.weights, rule.thresholds, bloc)
   claim (result[6] == "powerless") == changes_no_outcome(senate.weights, rule.thresholds, bloc)
 
   proof never_decisive_means_powerless(senate.weights, rule.thresholds, bloc)

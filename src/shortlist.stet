@@ -89,6 +89,10 @@ fn Shortlist.trim(edit self) {
 
 // Returns true if each coalition comes before the next, so that none is repeated.
 pub fn is_in_order(list: [Coalition]) -> Bool {
+  claim result or any next in 1..list.size {
+    list[next] == list[next - 1] or is_listed_before(list[next], list[next - 1])
+  }
+
   claim if result {
     every j in 0..list.size {
       every i in 0..j { is_listed_before(list[i], list[j]) and list[i] != list[j] }
