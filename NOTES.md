@@ -9,6 +9,12 @@
   for measuring power: each coalition of each rule is tested by its own mask, even where a whole run
   of them is sure to win or lose. Skipping those would be faster. The spec names no method for
   finding the minimal winning coalitions, so that search does skip.
+- **Should names that only look alike be refused?** Taken as no. Two names that differ by an
+  invisible character, a kind of space or a letter from another alphabet are two blocs, and a name
+  may be nothing but invisible characters. Their counts are right, but a reader can't tell them
+  apart. Refusing invisible characters would also refuse some Persian names and emoji.
+- **Should a tally that no rule asks for need room in the word?** Taken as yes, so that the blocs
+  that fit don't depend on the rule. Leaving it out would accept some senates that are refused now.
 
 ## Rules that must always hold
 1. A coalition wins exactly when it reaches all three thresholds. One tally never spills into

@@ -9,7 +9,8 @@ shift it. It tries every coalition, so its counts are exact.
 
 ## The input
 Each line gives whole numbers of seats, regions and committees: what a bloc holds, or what a rule
-needs. A coalition wins if it reaches all three thresholds. A line that starts with `#` is a comment.
+needs. A coalition wins if it reaches all three thresholds. A line that starts with `#` is a comment,
+and nothing can follow a line's three numbers.
 
     bloc Capital League:   42 1 4
     bloc Harbor Guilds:    27 2 2
@@ -59,7 +60,7 @@ Then each later rule is compared with the first.
     Outer Isles      7.69%  12.00%          up 4.31
 
 The exit code is 1 for a mistake in the input, 2 for a wrong option or a file that can't be read,
-and 101 if the report couldn't be written.
+101 if the report couldn't be written, and 141 if its reader went away, as with `| head`.
 
 ## Speed
 Power is measured by visiting every coalition. Each core runs 64 Gray code walks side by side in
