@@ -9,8 +9,8 @@ shift it. It tries every coalition, so its counts are exact.
 
 ## The input
 Each line gives whole numbers of seats, regions and committees: what a bloc holds, or what a rule
-needs. A coalition wins if it reaches all three thresholds. A line that starts with `#` is a comment,
-and nothing can follow a line's three numbers.
+needs. A coalition wins if it reaches all three thresholds. A line that starts with `#` is a
+comment, and nothing can follow a line's three numbers.
 
     bloc Capital League:   42 1 4
     bloc Harbor Guilds:    27 2 2
@@ -94,10 +94,10 @@ Proved, for every senate and rule:
 - **Counts.** The number of winning coalitions, and each bloc's decisive count, are what trying
   every coalition by plain sums would give. Blocs with identical weights get identical counts
   (`power.measure`). That covers the walk, the counter and the division among cores.
-- **Powerless.** A bloc's row has its own name and its exact count under that table's rule, and says
-  `powerless`, and 0.00% of the time, exactly if the bloc changes no outcome (`power_row`). That
-  word is right in a comparison's Before and After too. A bloc that stops being powerless is shown
-  as going up, and one that ends powerless never is (`comparison_row`).
+- **Powerless.** A bloc's row has its own name and its exact count under that table's rule. Its
+  Power is `powerless`, and its How often is 0.00%, exactly if it changes no outcome (`power_row`).
+  That word is right in a comparison's Before and After too. A bloc that stops being powerless is
+  shown as going up, and one that ends powerless never is (`comparison_row`).
 - **Minimal coalitions.** Their count is exact, and one is left off the list only if the list is
   full of earlier ones (`minimal.find`). That covers the search's pruning and its remembered counts.
   Each line names just its coalition's members, in the senate's order (`coalition_lines`),
