@@ -8,7 +8,7 @@ import system
 import ./minimal { Minimal }
 import ./power { Power }
 import ./report
-import ./senate { Rule, Senate }
+import ./senate { Rule }
 import ./voting { count_minimal, wins_with_nobody_to_spare }
 
 // Reports how often each voting bloc is decisive. The input has up to 30 blocs, and one or more
@@ -33,36 +33,35 @@ const lines_at_a_time = 64
 
 type Findings { power: Power, summary: Text, minimal: Minimal }
 
-fn examine(parsed: Senate, rule: Rule, list_size: Size) -> Findings {
-  claim result.power.is_exact(parsed.weights, rule.thresholds)
-  claim result.minimal.count == count_minimal(parsed.weights, rule.thresholds)
+fn examine(rule: Rule, list_size: Size) -> Findings {
+  claim result.power.is_exact(rule.senate.weights, rule.thresholds)
+  claim result.minimal.count == count_minimal(rule.senate.weights, rule.thresholds)
   claim every coalition in result.minimal.smallest {
-    wins_with_nobody_to_spare(parsed.weights, rule.thresholds, coalition)
+    wins_with_nobody_to_spare(rule.senate.weights, rule.thresholds, coalition)
   }
 
-  game = parsed.game(rule)
+  game = rule.game()
   (found, measured) =
     parallel.both_complete(() => minimal.find(game, list_size), () => power.measure(game))
-  Findings { summary: report.rule_summary(parsed, rule, measured), power: measured, minimal: found }
+  Findings { summary: report.rule_summary(rule, measured), power: measured, minimal: found }
 }
 
-fn print_report(parsed: Senate, list_size: Size, add: fn([u8]) fails io.Error) {
+fn print_report(rules: [Rule], list_size: Size, add: fn([u8]) fails io.Error) {
   batch_size = (max_batch_listed / max(list_size, 1)).clamp(1, max_batch_rules)
   var powers = List<Power>()
-  for first in 0..parsed.rules.size by batch_size {
-    invariant powers.size == min(first, parsed.rules.size)
-      and report.are_for_the_rules(parsed, powers)
+  for first in 0..rules.size by batch_size {
+    invariant powers.size == min(first, rules.size) and report.are_for_the_rules(rules, powers)
 
-    batch = parsed.rules[first..min(first + batch_size, parsed.rules.size)]
-    for at, findings in take parallel.map(batch, rule => examine(parsed, rule, list_size)) {
-      invariant powers.size == first + at and report.are_for_the_rules(parsed, powers)
+    batch = rules[first..min(first + batch_size, rules.size)]
+    for at, findings in take parallel.map(batch, rule => examine(rule, list_size)) {
+      invariant powers.size == first + at and report.are_for_the_rules(rules, powers)
 
-      spec rule = batch[at]
-      heading = report.minimal_heading(proof_only(parsed), proof_only(rule), findings.minimal)
+      rule = batch[at]
+      heading = report.minimal_heading(proof_only(rule), findings.minimal)
       if not powers.is_empty() { add("\n") }
       add("{findings.summary}\n{heading}")
       for coalitions in findings.minimal.smallest.chunks(lines_at_a_time) {
-        add(report.coalition_lines(parsed, proof_only(rule), coalitions))
+        add(report.coalition_lines(rule, coalitions))
       }
 
       powers.push(findings.power)
@@ -71,8 +70,7 @@ fn print_report(parsed: Senate, list_size: Size, add: fn([u8]) fails io.Error) {
 
   for first in 1..powers.size by max_batch_rules {
     count = min(powers.size - first, max_batch_rules)
-    comparisons =
-      parallel.filled_by(count, i => report.comparison(parsed, powers, from: 0, to: first + i))
+    comparisons = parallel.filled_by(count, i => report.comparison(rules, powers, first + i))
     for comparison in comparisons { add("\n{comparison}") }
   }
 }
@@ -87,12 +85,12 @@ fn main() -> u8 {
     return report_error(2, "{e}")
   }
 
-  parsed = senate.parse(input) catch refusal {
+  rules = senate.parse(input) catch refusal {
     place = if refusal.line_number is some(number) { "line {number}: " } else { "" }
     return report_error(1, "{place}{refusal.problem.message}")
   }
 
-  io.with_stdout(add => print_report(parsed, options.list, add)) catch e {
+  io.with_stdout(add => print_report(rules, options.list, add)) catch e {
     return report_error(101, "the output is incomplete: {e}")
   }
 

@@ -7,26 +7,26 @@ import ./minimal { Minimal }
 import ./percent { Fraction }
 import ./power { Power }
 import ./proofs/counting { never_decisive_means_powerless }
-import ./senate { Rule, Senate }
+import ./senate { Rule }
 import ./tallies { Tallies }
 import ./voting {
   changes_no_outcome, count_decisive, count_minimal, is_member, wins_with_nobody_to_spare,
 }
 
-pub fn rule_summary(senate: Senate, rule: Rule, power: Power) -> Text {
-  proved require power.is_exact(senate.weights, rule.thresholds)
+pub fn rule_summary(rule: Rule, power: Power) -> Text {
+  proved require power.is_exact(rule.senate.weights, rule.thresholds)
 
-  coalition_count = 1 << senate.names.size
+  coalition_count = 1 << rule.senate.names.size
   """
     Rule "{rule.name}" needs {in_words(rule.thresholds)}.
     Winning coalitions: {power.winning.with_commas()} of {coalition_count.with_commas()}
 
-    {power_table(senate, rule, power)}
+    {power_table(rule, power)}
     """
 }
 
-pub fn minimal_heading(senate: ProofOnly<Senate>, rule: ProofOnly<Rule>, found: Minimal) -> Text {
-  proved require found.count == count_minimal(senate.weights, rule.thresholds)
+pub fn minimal_heading(rule: ProofOnly<Rule>, found: Minimal) -> Text {
+  proved require found.count == count_minimal(rule.senate.weights, rule.thresholds)
 
   listed = found.smallest.size
   note = if 0 < listed < found.count {
@@ -68,15 +68,15 @@ spec fn line_for(names: [Text], coalition: Coalition) -> [u8] {
   "  ".bytes + members + "\n".bytes
 }
 
-pub fn coalition_lines(senate: Senate, rule: ProofOnly<Rule>, coalitions: [Coalition]) -> Text {
+pub fn coalition_lines(rule: Rule, coalitions: [Coalition]) -> Text {
   proved require every coalition in coalitions {
-    wins_with_nobody_to_spare(senate.weights, rule.thresholds, coalition)
+    wins_with_nobody_to_spare(rule.senate.weights, rule.thresholds, coalition)
   }
 
   claim result.bytes
-    == coalitions.flat_map(its => line_for(senate.names.map(name => as_listed(name)), its))
+    == coalitions.flat_map(its => line_for(rule.senate.names.map(name => as_listed(name)), its))
 
-  names = senate.names.map(name => as_listed(name))
+  names = rule.senate.names.map(name => as_listed(name))
   var lines = ""
   for done, coalition in coalitions {
     invariant lines.bytes == coalitions[..done].flat_map(its => line_for(names, its))
@@ -110,48 +110,49 @@ inline fn add_line(edit lines: Text, names: [Text], coalition: Coalition) {
   lines.push('\n')
 }
 
-// Each Power is for the senate's rule in the same position.
-pub spec fn are_for_the_rules(senate: Senate, powers: [Power]) -> Bool {
-  powers.size <= senate.rules.size
-    and every at, power in powers { power.is_exact(senate.weights, senate.rules[at].thresholds) }
+// Each Power is for the rule in the same position.
+pub spec fn are_for_the_rules(rules: [Rule], powers: [Power]) -> Bool {
+  powers.size <= rules.size and every at, power in powers {
+    power.is_exact(rules[at].senate.weights, rules[at].thresholds)
+  }
 }
 
-// Compares two of the senate's rules.
-pub fn comparison(senate: Senate, powers: [Power], from: Size, to: Size) -> Text {
-  proved require are_for_the_rules(senate, powers)
+// Compares one of the rules with the first.
+pub fn comparison(rules: [Rule], powers: [Power], to: Size) -> Text {
+  proved require are_for_the_rules(rules, powers)
 
   var rows: List<List<Text>> = [["Bloc", "Before", "After", "Shift in points"]]
-  for bloc in 0..senate.names.size { rows.push(comparison_row(senate, powers, from, to, bloc)) }
+  for bloc in 0..rules[to].senate.names.size { rows.push(comparison_row(rules, powers, to, bloc)) }
 
   """
-    How power shifts from "{senate.rules[from].name}" to "{senate.rules[to].name}":
+    How power shifts from "{rules[0].name}" to "{rules[to].name}":
 
     {unicode.format_table(rows, [:left, :right, :right, :right])}
     """
 }
 
-fn comparison_row(senate: Senate, powers: [Power], from: Size, to: Size, bloc: Size) -> List<Text> {
-  proved require are_for_the_rules(senate, powers) and bloc < senate.names.size
-  claim result.size == 4 and result[0] == senate.names[bloc]
+fn comparison_row(rules: [Rule], powers: [Power], to: Size, bloc: Size) -> List<Text> {
+  proved require are_for_the_rules(rules, powers)
+  claim result.size == 4 and result[0] == rules[to].senate.names[bloc]
   claim (result[1] == "powerless")
-    == changes_no_outcome(senate.weights, senate.rules[from].thresholds, bloc)
+    == changes_no_outcome(rules[0].senate.weights, rules[0].thresholds, bloc)
   claim (result[2] == "powerless")
-    == changes_no_outcome(senate.weights, senate.rules[to].thresholds, bloc)
+    == changes_no_outcome(rules[to].senate.weights, rules[to].thresholds, bloc)
 
   // A shift runs from Before to After, and not the other way.
   claim if result[2] == "powerless" { not result[3].starts_with("up") }
   claim if result[1] == "powerless" { result[3].starts_with("up") == (result[2] != "powerless") }
 
-  proof if from < powers.size and to < powers.size {
-    never_decisive_means_powerless(senate.weights, senate.rules[from].thresholds, bloc)
-    never_decisive_means_powerless(senate.weights, senate.rules[to].thresholds, bloc)
+  proof if to < powers.size and bloc < min(powers[0].decisive.size, powers[to].decisive.size) {
+    never_decisive_means_powerless(rules[0].senate.weights, rules[0].thresholds, bloc)
+    never_decisive_means_powerless(rules[to].senate.weights, rules[to].thresholds, bloc)
   }
 
   [
-    senate.names[bloc],
-    share_text(powers[from], bloc),
+    rules[to].senate.names[bloc],
+    share_text(powers[0], bloc),
     share_text(powers[to], bloc),
-    percent.shift(share(powers[from], bloc), share(powers[to], bloc)),
+    percent.shift(share(powers[0], bloc), share(powers[to], bloc)),
   ]
 }
 
@@ -164,29 +165,30 @@ fn counted(count: Int, noun: Str) -> Text {
   "{count.with_commas()} {noun}{if count == 1 { "" } else { "s" }}"
 }
 
-fn power_table(senate: Senate, rule: Rule, power: Power) -> Text {
-  proved require power.is_exact(senate.weights, rule.thresholds)
+fn power_table(rule: Rule, power: Power) -> Text {
+  proved require power.is_exact(rule.senate.weights, rule.thresholds)
 
   var rows: List<List<Text>> = [
     ["Bloc", "Seats", "Regions", "Committees", "Decisive", "How often", "Power"],
   ]
 
-  for bloc in 0..senate.names.size { rows.push(power_row(senate, proof_only(rule), power, bloc)) }
+  for bloc in 0..rule.senate.names.size { rows.push(power_row(rule, power, bloc)) }
   unicode.format_table(rows, [:left, :right, :right, :right, :right, :right, :right])
 }
 
-fn power_row(senate: Senate, rule: ProofOnly<Rule>, power: Power, bloc: Size) -> List<Text> {
-  proved require power.is_exact(senate.weights, rule.thresholds) and bloc < senate.names.size
-  claim result.size == 7 and result[0] == senate.names[bloc]
-  claim result[4] == decimal_with_commas(count_decisive(senate.weights, rule.thresholds, bloc))
-  claim (result[5] == "0.00%") == changes_no_outcome(senate.weights, rule.thresholds, bloc)
-  claim (result[6] == "powerless") == changes_no_outcome(senate.weights, rule.thresholds, bloc)
+fn power_row(rule: Rule, power: Power, bloc: Size) -> List<Text> {
+  proved require power.is_exact(rule.senate.weights, rule.thresholds)
+    and bloc < rule.senate.names.size
+  claim result.size == 7 and result[0] == rule.senate.names[bloc]
+  claim result[4] == decimal_with_commas(count_decisive(rule.senate.weights, rule.thresholds, bloc))
+  claim (result[5] == "0.00%") == changes_no_outcome(rule.senate.weights, rule.thresholds, bloc)
+  claim (result[6] == "powerless") == changes_no_outcome(rule.senate.weights, rule.thresholds, bloc)
 
-  proof never_decisive_means_powerless(senate.weights, rule.thresholds, bloc)
-  coalitions_with_a_bloc = 1 << (senate.names.size - 1)
-  weight = senate.weights[bloc]
+  proof never_decisive_means_powerless(rule.senate.weights, rule.thresholds, bloc)
+  coalitions_with_a_bloc = 1 << (rule.senate.names.size - 1)
+  weight = rule.senate.weights[bloc]
   [
-    senate.names[bloc],
+    rule.senate.names[bloc],
     weight.seats.with_commas(),
     weight.regions.with_commas(),
     weight.committees.with_commas(),

@@ -10,20 +10,17 @@ import ./tallies { Amount, Tallies }
 
 const byte_order_mark = "\u{feff}"
 
-pub data Rule { name: Text, thresholds: Tallies }
-
 // The blocs' names and weights are in the order of their lines.
-pub type Senate {
-  pub readonly names: List<Text>,
-  pub readonly weights: List<Tallies>,
-  pub readonly rules: List<Rule>,
-}
+pub type Senate { pub readonly names: List<Text>, pub readonly weights: List<Tallies> }
   claim 1 <= @weights.size <= max_blocs and @names.size == @weights.size
 
-pub fn Senate.game(self, rule: Rule) -> Game {
-  claim result.weights == @weights and result.thresholds == rule.thresholds
+// Rules that have the same senate share it, since a file may have very many.
+pub data Rule { name: Text, senate: Frozen<Senate>, thresholds: Tallies }
 
-  Game(@weights, rule.thresholds) else panic("parse refuses a rule that doesn't fit")
+pub fn Rule.game(self) -> Game {
+  claim result.weights == @senate.weights and result.thresholds == @thresholds
+
+  Game(@senate.weights, @thresholds) else panic("parse refuses a rule that doesn't fit")
 }
 
 pub table Problem | message: Str {
@@ -48,7 +45,7 @@ pub data Refusal { problem: Problem, line_number: Int? }
 type Kind = bloc | rule
 type Entry { kind: Kind, name: Text, tallies: Tallies, line_number: Int }
 
-pub fn parse(input: [u8]) -> Senate {
+pub fn parse(input: [u8]) -> List<Rule> {
   var blocs = List<Entry>(), rules = List<Entry>(), taken = Set<(Kind, Text)>(), line_number = 0
   for line in (input.strip_prefix(byte_order_mark) else input).split('\n') {
     line_number += 1
@@ -78,11 +75,8 @@ pub fn parse(input: [u8]) -> Senate {
     fail Refusal { problem: :too_wide, line_number: rule.line_number }
   }
 
-  Senate {
-    names: blocs.map(bloc => bloc.name),
-    weights,
-    rules: rules.map(rule => Rule { name: rule.name, thresholds: rule.tallies }),
-  }
+  senate = Frozen.of(Senate { names: blocs.map(bloc => bloc.name), weights })
+  rules.map(rule => Rule { name: rule.name, senate, thresholds: rule.tallies })
 }
 
 // Returns none for a blank line or a comment.

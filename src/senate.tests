@@ -1,12 +1,12 @@
 fn bloc_lines(count: Size) -> Text { List.filled_by(count, i => "bloc B{i}: 1 1 1\n").join("") }
 
 test "blocs and rules may come in any order, among comments and blank lines" {
-  senate = parse(
+  rules = parse(
     "\u{feff}# note: 1\r\nrule Act 5: 3 0 1\r\n\r\n  bloc\tHill Farmers :30\t2  1 \nbloc Ré: Union: 0 007 0"
   )
-  expect senate.names == ["Hill Farmers", "Ré: Union"]
-  expect senate.weights == [Tallies(30, 2, 1), Tallies(0, 7, 0)]
-  expect senate.rules.map(rule => (rule.name, rule.thresholds)) == [("Act 5", Tallies(3, 0, 1))]
+  expect rules[0].senate.names == ["Hill Farmers", "Ré: Union"]
+  expect rules[0].senate.weights == [Tallies(30, 2, 1), Tallies(0, 7, 0)]
+  expect rules.map(rule => (rule.name, rule.thresholds)) == [("Act 5", Tallies(3, 0, 1))]
 }
 
 test "a bad line is refused, with its number" {
@@ -59,12 +59,12 @@ test "whatever follows an entry on its line, it's read as written or refused" (
 ) {
   name = each("A", "Article 5:2", "Plan B: 2027 or 2028", "#1")
   after = extras.first_items(4).map(extra => "{extra.text}").join("")
-  senate = parse("rule R: 1 1 1\nbloc {name}: {seats} 0 4{after}") catch refusal {
+  rules = parse("rule R: 1 1 1\nbloc {name}: {seats} 0 4{after}") catch refusal {
     expect refusal.line_number == 2 and not after.is_blank()
     return
   }
 
-  expect senate.names == [name] and senate.weights == [Tallies(seats, 0, 4)]
+  expect rules[0].senate.names == [name] and rules[0].senate.weights == [Tallies(seats, 0, 4)]
 }
 
 test "a comment that ends with a lone CR doesn't hide the next bloc" {
@@ -99,13 +99,13 @@ test "however its lines end, an input is refused or has all its entries" (
     })
   }
 
-  senate = parse(input) catch _ {
+  rules = parse(input) catch _ {
     expect drawn.any(((_, ending)) => ending is not :lf | :cr_lf)
     return
   }
 
-  expect senate.names.size == 1 + drawn.count(((line, _)) => line is :bloc)
-  expect senate.rules.size == 1 + drawn.count(((line, _)) => line is :rule)
+  expect rules[0].senate.names.size == 1 + drawn.count(((line, _)) => line is :bloc)
+  expect rules.size == 1 + drawn.count(((line, _)) => line is :rule)
 }
 
 test "a bloc that's too large for the word is blamed, and not the rule" {
@@ -144,7 +144,7 @@ test "numbers that don't fit are blamed on the first bloc that's too much, or el
 
 test "there are 1 to 30 blocs, and at least one rule" {
   rule = "rule R: 1 1 1\n"
-  expect parse(rule + bloc_lines(30)).names.size == 30
+  expect parse(rule + bloc_lines(30))[0].senate.names.size == 30
   expect parse(rule + bloc_lines(31)) fails Refusal { problem: :too_many_blocs, line_number: 32 }
   expect parse(rule) fails Refusal { problem: :no_blocs, line_number: none }
   expect parse(bloc_lines(2)) fails Refusal { problem: :no_rules, line_number: none }
