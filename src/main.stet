@@ -17,6 +17,11 @@ import ./voting { count_minimal, wins_with_nobody_to_spare }
 //     bloc Hill Farmers: 30 2 1
 //     rule current: 51 0 0
 //
+// A rule's threshold may be a share of the total, as a fraction or a percentage. With > in front,
+// a coalition has to exceed it:
+//
+//     rule reform: 66.67% >1/2 0
+//
 data Options {
   file: cli.FileOrDash?,  // the senate, or standard input if it's left out
   list: Size = 10,        // list up to N minimal winning coalitions for each rule

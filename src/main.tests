@@ -85,6 +85,15 @@ test "each later rule is compared with the first" with scenarios {
   })
 }
 
+test "a heading repeats each share as it was written" with scenarios {
+  with_tool(() => {
+    output = run_command("", input: "bloc A: 2000 1 0\nrule R: 050.0% >02/4 0/7").stdout
+    expect output.lines()[0]
+      == `Rule "R" needs 1,000 seats (050.0% of 2,000), `
+        + "1 region (more than 02/4 of 1) and 0 committees (0/7 of 0)."
+  })
+}
+
 test "rules keep their order and their own answers across batches" with scenarios {
   rules = List.filled_by(2 * max_batch_rules + 2, i => "rule R{i}: {i % 9} 1 0")
   blocs = council.lines()[..4].join("\n")

@@ -8,7 +8,7 @@ import ./percent { Fraction }
 import ./power { Power }
 import ./proofs/counting { never_decisive_means_powerless }
 import ./senate { Rule }
-import ./tallies { Tallies }
+import ./tallies { Tally }
 import ./voting {
   changes_no_outcome, count_decisive, count_minimal, is_member, wins_with_nobody_to_spare,
 }
@@ -18,7 +18,7 @@ pub fn rule_summary(rule: Rule, power: Power) -> Text {
 
   coalition_count = 1 << rule.senate.names.size
   """
-    Rule "{rule.name}" needs {in_words(rule.thresholds)}.
+    Rule "{rule.name}" needs {in_words(rule)}.
     Winning coalitions: {power.winning.with_commas()} of {coalition_count.with_commas()}
 
     {power_table(rule, power)}
@@ -156,9 +156,16 @@ fn comparison_row(rules: [Rule], powers: [Power], to: Size, bloc: Size) -> List<
   ]
 }
 
-fn in_words(tallies: Tallies) -> Text {
-  seats = counted(tallies.seats, "seat")
-  "{seats}, {counted(tallies.regions, "region")} and {counted(tallies.committees, "committee")}"
+fn in_words(rule: Rule) -> Text {
+  "{needed(rule, 0, "seat")}, {needed(rule, 1, "region")} and {needed(rule, 2, "committee")}"
+}
+
+fn needed(rule: Rule, tally: Tally, noun: Str) -> Text {
+  threshold = counted(rule.thresholds.at(tally), noun)
+  :share(asked) = rule.needs[tally] else return threshold
+  totals = tallies.total(rule.senate.weights) else panic("the totals fit in the word")
+  more_than = if asked.must_exceed { "more than " } else { "" }
+  "{threshold} ({more_than}{asked.written} of {totals.at(tally).with_commas()})"
 }
 
 fn counted(count: Int, noun: Str) -> Text {

@@ -3,10 +3,14 @@
 //     # A comment
 //     bloc Hill Farmers: 30 2 1
 //     rule current: 51 0 0
+//     rule reform: 55% >1/2 0
 import unicode
 import ./coalitions { max_blocs }
 import ./game { Game }
+import ./refusal { Problem, Refusal }
+import ./share { Share }
 import ./tallies { Amount, Tallies }
+import ./voting { held_by_all }
 
 const byte_order_mark = "\u{feff}"
 
@@ -14,8 +18,50 @@ const byte_order_mark = "\u{feff}"
 pub type Senate { pub readonly names: List<Text>, pub readonly weights: List<Tallies> }
   claim 1 <= @weights.size <= max_blocs and @names.size == @weights.size
 
+// A threshold as a rule's line gives it. The box keeps a file of very many plain rules small.
+pub type Need = number(Amount) | share(Box<Share>)
+
+spec fn Need.is_met(self, held: Int, total: Int) -> Bool {
+  match self {
+    :number(number) => held >= number
+    :share(share) => share.is_met(held, total)
+  }
+}
+
+// Returns none if it's too large to be an Amount.
+fn Need.threshold(self, total: Amount) -> Amount? {
+  match self {
+    :number(number) => number
+    :share(share) => Amount.of(share.threshold(total))
+  }
+}
+
 // Rules that have the same senate share it, since a file may have very many.
-pub data Rule { name: Text, senate: Frozen<Senate>, thresholds: Tallies }
+pub type Rule {
+  pub readonly name: Text,
+  pub readonly senate: Frozen<Senate>,
+  pub readonly needs: [Need; 3],
+  pub readonly thresholds: Tallies,
+}
+  // Each threshold is the least number that meets its need, in the rule's own senate.
+  claim every tally in 0..3 {
+    total = held_by_all(@senate.weights).at(tally)
+    @needs[tally].is_met(@thresholds.at(tally), total)
+      and not @needs[tally].is_met(@thresholds.at(tally) - 1, total)
+  }
+
+// Returns none if the tallies don't fit in one word.
+fn Rule.new(name: Str, take senate: Frozen<Senate>, take needs: [Need; 3]) -> Rule? {
+  totals = try tallies.total(senate.weights)
+  thresholds = Tallies {
+    seats: try needs[0].threshold(totals.seats),
+    regions: try needs[1].threshold(totals.regions),
+    committees: try needs[2].threshold(totals.committees),
+  }
+
+  if Game(senate.weights, thresholds) is none { return none }
+  Rule { name, senate, needs, thresholds }
+}
 
 pub fn Rule.game(self) -> Game {
   claim result.weights == @senate.weights and result.thresholds == @thresholds
@@ -23,60 +69,48 @@ pub fn Rule.game(self) -> Game {
   Game(@senate.weights, @thresholds) else panic("parse refuses a rule that doesn't fit")
 }
 
-pub table Problem | message: Str {
-  not_utf8        | "this isn't UTF-8 text"
-  odd_line_break  | "a line has to end with LF or CR LF, and this has another kind of line break"
-  unknown_line    | "expected `bloc NAME: SEATS REGIONS COMMITTEES`, or the same with `rule`"
-  no_name         | "expected a name before the colon"
-  unprintable     | "a name can't have a tab or another control character"
-  repeated_name   | "that name is already taken"
-  bad_numbers     | "expected three whole numbers, 0 or more: seats, regions and committees"
-  after_numbers   | "nothing can follow the three numbers, so put the rest on its own line"
-  huge_number     | "that number is too large for one 64-bit word"
-  too_many_blocs  | "a senate can have at most 30 blocs"
-  too_wide        | "the three tallies need more than one 64-bit word, so count in larger units"
-  no_blocs        | "there are no blocs, so add a line such as `bloc Farmers: 30 2 1`"
-  no_rules        | "there is no rule, so add a line such as `rule current: 51 0 0`"
-}
-
-// The line number is none if the problem is something that's missing from the whole input.
-pub data Refusal { problem: Problem, line_number: Int? }
-
 type Kind = bloc | rule
-type Entry { kind: Kind, name: Text, tallies: Tallies, line_number: Int }
+type Entry = bloc(BlocLine) | rule(RuleLine)
+type BlocLine { name: Text, weight: Tallies, line_number: Int }
+type RuleLine { name: Text, needs: [Need; 3], line_number: Int }
 
 pub fn parse(input: [u8]) -> List<Rule> {
-  var blocs = List<Entry>(), rules = List<Entry>(), taken = Set<(Kind, Text)>(), line_number = 0
+  var blocs = List<BlocLine>(), rules = List<RuleLine>(), line_number = 0
+  var taken = Set<(Kind, Text)>()
   for line in (input.strip_prefix(byte_order_mark) else input).split('\n') {
     line_number += 1
-    parsed = parse_line(line, line_number) catch problem { fail Refusal { problem, line_number } }
-    entry = parsed else continue
-    if not taken.add((entry.kind, unicode.name_key(entry.name))) {
-      fail Refusal { problem: :repeated_name, line_number }
-    }
-
-    match entry.kind {
-      :bloc if blocs.size == max_blocs => fail Refusal { problem: :too_many_blocs, line_number }
-      :bloc => blocs.push(entry)
-      :rule => rules.push(entry)
+    {
+      entry = parse_line(line, line_number) else continue
+      match take entry {
+        :bloc(bloc) => {
+          if not taken.add((:bloc, unicode.name_key(bloc.name))) { fail Problem.repeated_name }
+          if blocs.size == max_blocs { fail Problem.too_many_blocs }
+          blocs.push(bloc)
+        }
+        :rule(rule) => {
+          if not taken.add((:rule, unicode.name_key(rule.name))) { fail Problem.repeated_name }
+          rules.push(rule)
+        }
+      }
+    } catch problem {
+      fail Refusal { problem, line_number }
     }
   }
 
   if blocs.is_empty() { fail Refusal { problem: :no_blocs, line_number: none } }
   if rules.is_empty() { fail Refusal { problem: :no_rules, line_number: none } }
-  weights = blocs.map(bloc => bloc.tallies)
+  weights = blocs.map(bloc => bloc.weight)
   for at, bloc in blocs {
     if Game(weights[..at + 1], Tallies(0, 0, 0)) is none {
       fail Refusal { problem: :too_wide, line_number: bloc.line_number }
     }
   }
 
-  if rules.first_where(rule => Game(weights, rule.tallies) is none) is some(rule) {
-    fail Refusal { problem: :too_wide, line_number: rule.line_number }
-  }
-
   senate = Frozen.of(Senate { names: blocs.map(bloc => bloc.name), weights })
-  rules.map(rule => Rule { name: rule.name, senate, thresholds: rule.tallies })
+  rules.map(rule => {
+    Rule(rule.name, senate, rule.needs)
+      else fail Refusal { problem: :too_wide, line_number: rule.line_number }
+  })
 }
 
 // Returns none for a blank line or a comment.
@@ -87,34 +121,67 @@ fn parse_line(bytes: [u8], line_number: Int) -> Entry? {
   if line.chars.any(char => is_line_break(char)) { fail Problem.odd_line_break }
   if line.is_empty() or line.starts_with("#") { return none }
 
-  (heading, some(numbers)) = line.cut_last(':') else fail Problem.unknown_line
+  (heading, some(values)) = line.cut_last(':') else fail Problem.unknown_line
   keyword = heading.words().first() else fail Problem.unknown_line
   kind = Kind.from_name(keyword) else fail Problem.unknown_line
   name = unicode.trim(heading.trim_prefix(keyword))
   if name.is_empty() { fail Problem.no_name }
-  if has_an_entrys_numbers(name) { fail Problem.after_numbers }
+  if has_an_entrys_values(name, kind) { fail Problem.after_numbers }
   if name.char_list().any(char => char.is_unsafe_to_print()) { fail Problem.unprintable }
 
-  [seats, regions, committees] =
-    numbers.words().map(word => parse_amount(word)) else fail Problem.bad_numbers
-  Entry { kind, name, tallies: Tallies { seats, regions, committees }, line_number }
+  match kind {
+    :bloc => :bloc(BlocLine { name, weight: parse_weight(values), line_number })
+    :rule => :rule(RuleLine { name, needs: parse_needs(values), line_number })
+  }
 }
 
 fn is_line_break(char: Char) -> Bool { char is '\n'..='\r' | '\u{85}' | '\u{2028}' | '\u{2029}' }
 
-// A name may have colons. But if three numbers follow one, the entry ended there, and the line's
+// A name may have colons. But if three values follow one, the entry ended there, and the line's
 // last colon belongs to a remark or to another entry.
-fn has_an_entrys_numbers(name: Str) -> Bool {
+fn has_an_entrys_values(name: Str, kind: Kind) -> Bool {
   (_, some(rest)) = name.cut(':') else return false
   rest.split(':').any(part => {
     [seats, regions, committees, ..] = part.words().list() else return false
-    is_number(seats) and is_number(regions) and committees[0].is_digit()
+    is_value(seats, kind)
+      and is_value(regions, kind)
+      and (committees[0].is_digit() or is_value(committees, kind))
   })
+}
+
+fn is_value(word: Str, kind: Kind) -> Bool {
+  is_number(word) or (kind is :rule and looks_like_a_share(word))
+}
+
+// This takes in mistakes such as 3/2, 66.667% and >51, but not a date such as 1/2/2027.
+fn looks_like_a_share(word: Str) -> Bool {
+  if word.starts_with(">") or word.has('%') { return word.bytes.any(byte => byte.is_digit()) }
+  (numerator, some(denominator)) = word.cut('/') else return false
+  is_number(numerator) and is_number(denominator)
 }
 
 fn is_number(word: Str) -> Bool { word.bytes.all(byte => byte.is_digit()) }
 
+fn parse_weight(values: Str) -> Tallies {
+  [seats, regions, committees] =
+    values.words().map(word => parse_amount(word)) else fail Problem.bad_numbers
+  Tallies { seats, regions, committees }
+}
+
+fn parse_needs(values: Str) -> [Need; 3] {
+  [seats, regions, committees] =
+    values.words().map(word => parse_need(word)) else fail Problem.bad_needs
+  [seats, regions, committees]
+}
+
+fn parse_need(word: Str) -> Need {
+  if is_number(word) { return :number(parse_amount(word)) }
+  if not looks_like_a_share(word) { fail Problem.bad_needs }
+  :share(Box.of(share.parse(word)))
+}
+
 fn parse_amount(word: Str) -> Amount {
+  if looks_like_a_share(word) { fail Problem.misplaced_share }
   if not is_number(word) { fail Problem.bad_numbers }
   number = word.parse_digits(10) else fail Problem.huge_number
   Amount.of(number) else fail Problem.huge_number

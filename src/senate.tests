@@ -22,6 +22,14 @@ test "a bad line is refused, with its number" {
     ("bloc B: 1 2 3 4", :bad_numbers),
     ("bloc B: -1 2 3", :bad_numbers),
     ("bloc B: 1.5 2 3", :bad_numbers),
+    ("rule B: 1/2 2/3", :bad_needs),
+    ("rule B: half 0 0", :bad_needs),
+    ("rule B: > 1/2 0 0", :bad_needs),
+    ("rule B: 1/2 0 0 # a remark", :bad_needs),
+    ("rule B: 3/2 0 0", :over_the_whole),
+    ("rule B: 0 66.667% 0", :bad_share),
+    ("rule B: 0 0 >1", :bad_share),
+    ("bloc B: 1/2 0 0", :misplaced_share),
     ("bloc B: {1 << 61} 0 0", :huge_number),
     ("bloc B: 99999999999999999999 0 0", :huge_number),
     ("rule B: {1 << 59} 1 1", :too_wide),
@@ -40,6 +48,29 @@ test "a remark or a second entry after the numbers doesn't take their place" {
     each("bloc A: 5 0 0 # was: 1 0 0", "bloc A: 5 0 0 bloc C: 1 0 0", "rule S: 5 0 0, not: 3 0 0")
   input = "bloc B: 3 0 0\nrule R: 5 0 0\n{line}"
   expect parse(input) fails Refusal { problem: :after_numbers, line_number: 3 }
+}
+
+test "a remark after a rule's shares doesn't take their place, even if a share is malformed" {
+  values = each("2/3 0 0", "0 55% 0", "0 0 >1/2", ">50% >1/2 66.67%", "3/2 .5% >1", "0 0 .5%")
+  remark = each(" # was: 1/2 0 0", ", not: 1 0 0", " rule S: 1 0 0")
+  input = "bloc B: 3 0 0\nrule R: {values}{remark}"
+  expect parse(input) fails Refusal { problem: :after_numbers, line_number: 2 }
+}
+
+test "a name may still have what only resembles shares" {
+  [rule] = parse("bloc Act: 1/2 3 4: 5 0 0\nrule Due: 1/2/2027 10 30: 3 0 0") else panic("one rule")
+  expect rule.senate.names == ["Act: 1/2 3 4"] and rule.name == "Due: 1/2/2027 10 30"
+}
+
+test "a share is of its own tally's total, with the blocs that come after the rule" {
+  rules = parse("bloc A: 60 4 1\nrule R: 55% >1/2 2/3\nbloc B: 40 7 8")
+  expect rules[0].thresholds == Tallies(55, 6, 6)
+}
+
+test "a threshold from a share needs room in the word too" {
+  blocs = each("bloc A: {(1 << 61) - 1} 0 0", "bloc A: {(1 << 60) - 1} 1 0")
+  expect parse("{blocs}\nrule R: 100% 0 0")[0].thresholds.seats > 0
+  expect parse("{blocs}\nrule R: >100% 0 0") fails Refusal { problem: :too_wide, line_number: 2 }
 }
 
 // What a clerk might write after an entry.

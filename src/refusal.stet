@@ -1,0 +1,25 @@
+// What can be wrong with the input.
+
+pub table Problem | message: Str {
+  not_utf8        | "this isn't UTF-8 text"
+  odd_line_break  | "a line has to end with LF or CR LF, and this has another kind of line break"
+  unknown_line    | "expected `bloc NAME: SEATS REGIONS COMMITTEES`, or the same with `rule`"
+  no_name         | "expected a name before the colon"
+  unprintable     | "a name can't have a tab or another control character"
+  repeated_name   | "that name is already taken"
+  bad_numbers     | "expected three whole numbers, 0 or more: seats, regions and committees"
+  bad_needs       | "expected three whole numbers, 0 or more, or shares such as 2/3, 55% or >1/2"
+  bad_share       | "expected a share such as 2/3, >1/2 or 66.67%, with at most two decimals"
+  bad_denominator | "a fraction's denominator has to be from 1 to 1,000,000"
+  over_the_whole  | "a share can't be more than the whole"
+  misplaced_share | "only a rule takes shares, so give whole numbers"
+  after_numbers   | "nothing can follow the three numbers, so put the rest on its own line"
+  huge_number     | "that number is too large for one 64-bit word"
+  too_many_blocs  | "a senate can have at most 30 blocs"
+  too_wide        | "the three tallies need more than one 64-bit word, so count in larger units"
+  no_blocs        | "there are no blocs, so add a line such as `bloc Farmers: 30 2 1`"
+  no_rules        | "there is no rule, so add a line such as `rule current: 51 0 0`"
+}
+
+// The line number is none if the problem is something that's missing from the whole input.
+pub data Refusal { problem: Problem, line_number: Int? }
