@@ -22,6 +22,10 @@ import ./voting { count_minimal, wins_with_nobody_to_spare }
 //
 //     rule reform: 66.67% >1/2 0
 //
+// Under any rule but the first, these lines change the senate for that rule alone:
+//
+//     set Harbor Guilds: 30 2 2
+//
 data Options {
   file: cli.FileOrDash?,  // the senate, or standard input if it's left out
   list: Size = 10,        // list up to N minimal winning coalitions for each rule

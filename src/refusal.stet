@@ -3,7 +3,7 @@
 pub table Problem | message: Str {
   not_utf8        | "this isn't UTF-8 text"
   odd_line_break  | "a line has to end with LF or CR LF, and this has another kind of line break"
-  unknown_line    | "expected `bloc NAME: SEATS REGIONS COMMITTEES`, or the same with `rule`"
+  unknown_line    | "expected `bloc NAME: SEATS REGIONS COMMITTEES`, or the same with `rule` or `set`"
   no_name         | "expected a name before the colon"
   unprintable     | "a name can't have a tab or another control character"
   repeated_name   | "that name is already taken"
@@ -17,6 +17,9 @@ pub table Problem | message: Str {
   huge_number     | "that number is too large for one 64-bit word"
   too_many_blocs  | "a senate can have at most 30 blocs"
   too_wide        | "the three tallies need more than one 64-bit word, so count in larger units"
+  early_change    | "a change has to follow a later rule, since the first is the senate as it stands"
+  unknown_bloc    | "this names a bloc that has no `bloc` line"
+  named_twice     | "one rule's changes can name a bloc only once"
   no_blocs        | "there are no blocs, so add a line such as `bloc Farmers: 30 2 1`"
   no_rules        | "there is no rule, so add a line such as `rule current: 51 0 0`"
 }

@@ -4,6 +4,9 @@
 //     bloc Hill Farmers: 30 2 1
 //     rule current: 51 0 0
 //     rule reform: 55% >1/2 0
+//     set Hill Farmers: 35 2 1
+part changes
+
 import unicode
 import ./coalitions { max_blocs }
 import ./game { Game }
@@ -69,28 +72,32 @@ pub fn Rule.game(self) -> Game {
   Game(@senate.weights, @thresholds) else panic("parse refuses a rule that doesn't fit")
 }
 
-type Kind = bloc | rule
-type Entry = bloc(BlocLine) | rule(RuleLine)
+type Kind = bloc | rule | set
+type Entry = bloc(BlocLine) | rule(RuleLine) | change(Change)
 type BlocLine { name: Text, weight: Tallies, line_number: Int }
-type RuleLine { name: Text, needs: [Need; 3], line_number: Int }
+type RuleLine { name: Text, needs: [Need; 3], line_number: Int, changes: List<ChangeLine> = [] }
 
 pub fn parse(input: [u8]) -> List<Rule> {
   var blocs = List<BlocLine>(), rules = List<RuleLine>(), line_number = 0
-  var taken = Set<(Kind, Text)>()
+  var positions = Map<Text, Size>(), rule_names = Set<Text>()
   for line in (input.strip_prefix(byte_order_mark) else input).split('\n') {
     line_number += 1
     {
       entry = parse_line(line, line_number) else continue
       match take entry {
         :bloc(bloc) => {
-          if not taken.add((:bloc, unicode.name_key(bloc.name))) { fail Problem.repeated_name }
+          key = unicode.name_key(bloc.name)
+          if positions.has(key) { fail Problem.repeated_name }
           if blocs.size == max_blocs { fail Problem.too_many_blocs }
+          positions[key] = blocs.size
           blocs.push(bloc)
         }
         :rule(rule) => {
-          if not taken.add((:rule, unicode.name_key(rule.name))) { fail Problem.repeated_name }
+          if not rule_names.add(unicode.name_key(rule.name)) { fail Problem.repeated_name }
           rules.push(rule)
         }
+        :change(_) if rules.size < 2 => fail Problem.early_change
+        :change(change) => rules[rules.size - 1].changes.push(ChangeLine { change, line_number })
       }
     } catch problem {
       fail Refusal { problem, line_number }
@@ -106,8 +113,14 @@ pub fn parse(input: [u8]) -> List<Rule> {
     }
   }
 
-  senate = Frozen.of(Senate { names: blocs.map(bloc => bloc.name), weights })
+  start = Frozen.of(Senate { names: blocs.map(bloc => bloc.name), weights })
   rules.map(rule => {
+    senate = if rule.changes.is_empty() {
+      start
+    } else {
+      Frozen.of(start.after_changes(positions, rule))
+    }
+
     Rule(rule.name, senate, rule.needs)
       else fail Refusal { problem: :too_wide, line_number: rule.line_number }
   })
@@ -132,6 +145,7 @@ fn parse_line(bytes: [u8], line_number: Int) -> Entry? {
   match kind {
     :bloc => :bloc(BlocLine { name, weight: parse_weight(values), line_number })
     :rule => :rule(RuleLine { name, needs: parse_needs(values), line_number })
+    :set => :change(:set(name, parse_weight(values)))
   }
 }
 

@@ -186,3 +186,53 @@ test "damaged input is read or refused, and never panics" (position: u8, inserte
   at = Int(position) % valid.size
   _ = parse(concat([valid[..at], inserted, valid[at + 1..]])) catch _ { return }
 }
+
+// Changes that follow this start at line 6.
+const proposal =
+  "bloc A: 1 0 2\nbloc Ré: 2 1 0\nbloc C: 4 3 1\nrule now: 1/2 0 0\nrule next: 1/2 0 0\n"
+
+fn Rule.blocs(self) -> List<Text> {
+  List.filled_by(@senate.names.size, bloc => {
+    weight = @senate.weights[bloc]
+    "{@senate.names[bloc]}: {weight.seats} {weight.regions} {weight.committees}"
+  })
+}
+
+test "set changes a bloc for the nearest rule above, and that rule's shares follow" {
+  rules = parse("{proposal}set RÉ: 9 8 7\nset d: 20 0 0\nrule last: 1/2 0 0\nbloc D: 8 0 0")
+  expect rules[1].blocs() == ["A: 1 0 2", "Ré: 9 8 7", "C: 4 3 1", "D: 20 0 0"]
+  expect rules[each(0, 2)].blocs() == ["A: 1 0 2", "Ré: 2 1 0", "C: 4 3 1", "D: 8 0 0"]
+  expect rules.map(rule => rule.thresholds.seats) == [8, 17, 8]
+}
+
+test "a change before the second rule is refused" {
+  before = each("bloc A: 1 1 1\n\n", "bloc A: 1 1 1\nrule R: 1 1 1\n")
+  input = "{before}set A: 2 2 2\nrule S: 1 1 1\nrule T: 1 1 1"
+  expect parse(input) fails Refusal { problem: :early_change, line_number: 3 }
+}
+
+test "a bad change is refused, with its line's number or its rule's" {
+  cases: List<(Text, Problem, Int)> = [
+    ("set A", :unknown_line, 6),
+    ("set A: 1 2", :bad_numbers, 6),
+    ("set A: 1/2 0 0", :misplaced_share, 6),
+    ("set A: 1 0 0 # was: 2 0 0", :after_numbers, 6),
+    ("set A: {1 << 61} 0 0", :huge_number, 6),
+    ("set X: 1 0 0", :unknown_bloc, 6),
+    ("set A: 1 0 2\nset a: 1 0 2", :named_twice, 7),
+    ("set A: {1 << 60} 0 0", :too_wide, 5),
+    ("set A: {1 << 60} 0 0\nset C: {1 << 60} 0 0", :too_wide, 5),
+  ]
+
+  for (changes, problem, line_number) in cases {
+    expect parse(proposal + changes) fails Refusal { problem, line_number }
+  }
+}
+
+test "only the senate after all of a rule's changes has to fit, with that rule's thresholds" {
+  changes = "set A: {1 << 60} 0 0\nset Ré: 1 0 0\nset C: 1 0 0"
+  expect parse(proposal + changes)[1].thresholds == Tallies((1 << 59) + 1, 0, 0)
+
+  input = "bloc A: {1 << 60} 0 0\nrule now: 1 0 0\nrule next: 1 1 1\nset A: 1 1 1"
+  expect parse(input)[1].thresholds == Tallies(1, 1, 1)
+}
