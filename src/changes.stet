@@ -1,11 +1,11 @@
 // Works out a rule's own senate from the changes under it.
 part of senate
 
-type Change = set(name: Text, Tallies)
+type Change = set(name: Text, Tallies) | admit(name: Text, Tallies) | drop(name: Text)
 type ChangeLine { change: Change, line_number: Int }
 
 // What becomes of a bloc that has a `bloc` line.
-type Fate = unchanged | becomes(name: Text, Tallies)
+type Fate = unchanged | becomes(name: Text, Tallies) | dropped
 
 // The changes that one rule has made so far. None of them depends on another, since a bloc can be
 // named only once.
@@ -14,6 +14,9 @@ type Draft {
   // The position of each of the starting blocs, by its name's key.
   positions: read Map<Text, Size>,
   fates: List<Fate>,
+  admitted: List<(Text, Tallies)> = [],
+  // The keys of the names that the changes have brought in.
+  new_names: Set<Text> = Set(),
 }
 
 fn Senate.after_changes(self, positions: Map<Text, Size>, rule: RuleLine) -> Senate {
@@ -24,7 +27,7 @@ fn Senate.after_changes(self, positions: Map<Text, Size>, rule: RuleLine) -> Sen
     }
   }
 
-  draft.finish()
+  draft.finish() catch problem { fail Refusal { problem, line_number: rule.line_number } }
 }
 
 fn Draft.apply(edit self, change: Change) {
@@ -33,7 +36,18 @@ fn Draft.apply(edit self, change: Change) {
       bloc = @find_unchanged(name)
       @fates[bloc] = :becomes(@start.names[bloc], weight)
     }
+    :admit(name, weight) => {
+      if not @reserve(name) { fail Problem.repeated_name }
+      @admitted.push((name, weight))
+    }
+    :drop(name) => @fates[@find_unchanged(name)] = :dropped
   }
+}
+
+// Returns false if the name is taken.
+fn Draft.reserve(edit self, name: Str) -> Bool {
+  key = unicode.name_key(name)
+  not @positions.has(key) and @new_names.add(key)
 }
 
 fn Draft.find_unchanged(self, name: Str) -> Size {
@@ -43,13 +57,22 @@ fn Draft.find_unchanged(self, name: Str) -> Size {
 }
 
 fn Draft.finish(self) -> Senate {
-  var blocs = List<(Text, Tallies)>()
+  var blocs = List<(Text, Tallies)>(), successors = List<Size?>()
   for bloc, fate in @fates {
+    successors.push(if fate is :dropped { none } else { blocs.size })
     match fate {
       :unchanged => blocs.push((@start.names[bloc], @start.weights[bloc]))
       :becomes(name, weight) => blocs.push((name, weight))
+      :dropped => {}
     }
   }
 
-  Senate { names: blocs.map(((name, _)) => name), weights: blocs.map(((_, weight)) => weight) }
+  blocs.extend(@admitted)
+  if blocs.is_empty() { fail Problem.nobody_left }
+  if blocs.size > max_blocs { fail Problem.too_many_blocs }
+  Senate {
+    names: blocs.map(((name, _)) => name),
+    weights: blocs.map(((_, weight)) => weight),
+    successors,
+  }
 }

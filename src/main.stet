@@ -25,6 +25,8 @@ import ./voting { count_minimal, wins_with_nobody_to_spare }
 // Under any rule but the first, these lines change the senate for that rule alone:
 //
 //     set Harbor Guilds: 30 2 2
+//     admit New Towns: 8 1 0
+//     drop Outer Isles
 //
 data Options {
   file: cli.FileOrDash?,  // the senate, or standard input if it's left out

@@ -85,6 +85,25 @@ test "each later rule is compared with the first" with scenarios {
   })
 }
 
+test "a bloc that's admitted or dropped is absent from one side of a comparison" with scenarios {
+  shifts = """
+    Bloc      Before      After  Shift in points
+    North     33.33%     absent       down 33.33
+    South     33.33%     50.00%         up 16.67
+    Isles     33.33%  powerless       down 33.33
+    Moor   powerless     absent             none
+    West      absent     50.00%         up 50.00
+    Fen       absent  powerless             none
+
+    """
+
+  with_tool(() => {
+    changes = "admit West: 4 0 0\ndrop Moor\ndrop North\nadmit Fen: 0 0 0"
+    output = run_command("", input: "{council}\nrule next: 8 0 0\n{changes}").stdout
+    expect output.ends_with(shifts)
+  })
+}
+
 test "a heading repeats each share as it was written" with scenarios {
   with_tool(() => {
     output = run_command("", input: "bloc A: 2000 1 0\nrule R: 050.0% >02/4 0/7").stdout

@@ -3,8 +3,9 @@
 pub table Problem | message: Str {
   not_utf8        | "this isn't UTF-8 text"
   odd_line_break  | "a line has to end with LF or CR LF, and this has another kind of line break"
-  unknown_line    | "expected `bloc NAME: SEATS REGIONS COMMITTEES`, or the same with `rule` or `set`"
+  unknown_line    | "expected `bloc NAME: SEATS REGIONS COMMITTEES`, or the same with `rule`, or a change that --help lists"
   no_name         | "expected a name before the colon"
+  nobody_to_drop  | "expected a bloc's name after `drop`"
   unprintable     | "a name can't have a tab or another control character"
   repeated_name   | "that name is already taken"
   bad_numbers     | "expected three whole numbers, 0 or more: seats, regions and committees"
@@ -20,6 +21,7 @@ pub table Problem | message: Str {
   early_change    | "a change has to follow a later rule, since the first is the senate as it stands"
   unknown_bloc    | "this names a bloc that has no `bloc` line"
   named_twice     | "one rule's changes can name a bloc only once"
+  nobody_left     | "this rule's changes leave no blocs"
   no_blocs        | "there are no blocs, so add a line such as `bloc Farmers: 30 2 1`"
   no_rules        | "there is no rule, so add a line such as `rule current: 51 0 0`"
 }

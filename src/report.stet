@@ -4,6 +4,7 @@ part proofs/report
 import unicode
 import ./coalitions { Coalition }
 import ./minimal { Minimal }
+import ./pairing { Pairing, pair_up }
 import ./percent { Fraction }
 import ./power { Power }
 import ./proofs/counting { never_decisive_means_powerless }
@@ -122,7 +123,10 @@ pub fn comparison(rules: [Rule], powers: [Power], to: Size) -> Text {
   proved require are_for_the_rules(rules, powers)
 
   var rows: List<List<Text>> = [["Bloc", "Before", "After", "Shift in points"]]
-  for bloc in 0..rules[to].senate.names.size { rows.push(comparison_row(rules, powers, to, bloc)) }
+  senate = rules[to].senate
+  for pairing in pair_up(senate.successors, senate.names.size) {
+    rows.push(comparison_row(rules, powers, to, pairing))
+  }
 
   """
     How power shifts from "{rules[0].name}" to "{rules[to].name}":
@@ -131,28 +135,47 @@ pub fn comparison(rules: [Rule], powers: [Power], to: Size) -> Text {
     """
 }
 
-fn comparison_row(rules: [Rule], powers: [Power], to: Size, bloc: Size) -> List<Text> {
+spec fn shows_no_power(cell: Str) -> Bool { cell == "absent" or cell == "powerless" }
+
+fn comparison_row(rules: [Rule], powers: [Power], to: Size, pairing: Pairing) -> List<Text> {
   proved require are_for_the_rules(rules, powers)
-  claim result.size == 4 and result[0] == rules[to].senate.names[bloc]
-  claim (result[1] == "powerless")
-    == changes_no_outcome(rules[0].senate.weights, rules[0].thresholds, bloc)
-  claim (result[2] == "powerless")
-    == changes_no_outcome(rules[to].senate.weights, rules[to].thresholds, bloc)
+  claim result.size == 4
+  claim result[0]
+    == if pairing.after is some(bloc) {
+      rules[to].senate.names[bloc]
+    } else {
+      rules[0].senate.names[pairing.before[0]]
+    }
+
+  claim (result[1] == "absent") == pairing.before.is_empty()
+  claim (result[2] == "absent") == (pairing.after is none)
+  claim shows_no_power(result[1]) == every bloc in pairing.before {
+    changes_no_outcome(rules[0].senate.weights, rules[0].thresholds, bloc)
+  }
+
+  claim if pairing.after is some(bloc) {
+    (result[2] == "powerless")
+      == changes_no_outcome(rules[to].senate.weights, rules[to].thresholds, bloc)
+  }
 
   // A shift runs from Before to After, and not the other way.
-  claim if result[2] == "powerless" { not result[3].starts_with("up") }
-  claim if result[1] == "powerless" { result[3].starts_with("up") == (result[2] != "powerless") }
+  claim if shows_no_power(result[2]) { not result[3].starts_with("up") }
+  claim if shows_no_power(result[1]) {
+    result[3].starts_with("up") == not shows_no_power(result[2])
+  }
 
-  proof if to < powers.size and bloc < min(powers[0].decisive.size, powers[to].decisive.size) {
-    never_decisive_means_powerless(rules[0].senate.weights, rules[0].thresholds, bloc)
-    never_decisive_means_powerless(rules[to].senate.weights, rules[to].thresholds, bloc)
+  before = pairing.before.sum(bloc => powers[0].decisive[bloc])
+  (name, after) = if pairing.after is some(bloc) {
+    (rules[to].senate.names[bloc], powers[to].decisive[bloc])
+  } else {
+    (rules[0].senate.names[pairing.before[0]], 0)
   }
 
   [
-    rules[to].senate.names[bloc],
-    share_text(powers[0], bloc),
-    share_text(powers[to], bloc),
-    percent.shift(share(powers[0], bloc), share(powers[to], bloc)),
+    name,
+    if pairing.before.is_empty() { "absent" } else { share_text(powers[0], before) },
+    if pairing.after is none { "absent" } else { share_text(powers[to], after) },
+    percent.shift(share(powers[0], before), share(powers[to], after)),
   ]
 }
 
@@ -201,19 +224,18 @@ fn power_row(rule: Rule, power: Power, bloc: Size) -> List<Text> {
     weight.committees.with_commas(),
     power.decisive[bloc].with_commas(),
     Fraction(power.decisive[bloc], coalitions_with_a_bloc).percent(),
-    share_text(power, bloc),
+    share_text(power, power.decisive[bloc]),
   ]
 }
 
-fn share_text(power: Power, bloc: Int) -> Text {
-  claim (result == "powerless") == (power.decisive[bloc] == 0)
+fn share_text(power: Power, count: Int) -> Text {
+  claim (result == "powerless") == (count == 0)
 
-  if power.decisive[bloc] == 0 { "powerless" } else { share(power, bloc).percent() }
+  if count == 0 { "powerless" } else { share(power, count).percent() }
 }
 
-// A bloc's share of all the blocs' decisive coalitions, which is its Banzhaf index. If no bloc is
+// A count's share of all the blocs' decisive coalitions, which is its Banzhaf index. If no bloc is
 // ever decisive, each has a share of 0.
-fn share(power: Power, bloc: Int) -> Fraction {
-  count = power.decisive[bloc]
+fn share(power: Power, count: Int) -> Fraction {
   if count == 0 { Fraction(0, 1) } else { Fraction(count, power.decisive.sum()) }
 }

@@ -17,8 +17,13 @@ import ./voting { held_by_all }
 
 const byte_order_mark = "\u{feff}"
 
-// The blocs' names and weights are in the order of their lines.
-pub type Senate { pub readonly names: List<Text>, pub readonly weights: List<Tallies> }
+// The blocs that vote under a rule, in the order of their lines.
+pub type Senate {
+  pub readonly names: List<Text>,
+  pub readonly weights: List<Tallies>,
+  // For each `bloc` line, the position of what its bloc has become, or none if it was dropped.
+  pub readonly successors: List<Size?>,
+}
   claim 1 <= @weights.size <= max_blocs and @names.size == @weights.size
 
 // A threshold as a rule's line gives it. The box keeps a file of very many plain rules small.
@@ -72,7 +77,7 @@ pub fn Rule.game(self) -> Game {
   Game(@senate.weights, @thresholds) else panic("parse refuses a rule that doesn't fit")
 }
 
-type Kind = bloc | rule | set
+type Kind = bloc | rule | set | admit
 type Entry = bloc(BlocLine) | rule(RuleLine) | change(Change)
 type BlocLine { name: Text, weight: Tallies, line_number: Int }
 type RuleLine { name: Text, needs: [Need; 3], line_number: Int, changes: List<ChangeLine> = [] }
@@ -113,7 +118,12 @@ pub fn parse(input: [u8]) -> List<Rule> {
     }
   }
 
-  start = Frozen.of(Senate { names: blocs.map(bloc => bloc.name), weights })
+  start = Frozen.of(Senate {
+    names: blocs.map(bloc => bloc.name),
+    weights,
+    successors: List.filled_by(blocs.size, bloc => some(bloc)),
+  })
+
   rules.map(rule => {
     senate = if rule.changes.is_empty() {
       start
@@ -134,6 +144,12 @@ fn parse_line(bytes: [u8], line_number: Int) -> Entry? {
   if line.chars.any(char => is_line_break(char)) { fail Problem.odd_line_break }
   if line.is_empty() or line.starts_with("#") { return none }
 
+  if line.words().first() == "drop" {
+    dropped = unicode.trim(line.trim_prefix("drop"))
+    if dropped.is_empty() { fail Problem.nobody_to_drop }
+    return :change(:drop(dropped))
+  }
+
   (heading, some(values)) = line.cut_last(':') else fail Problem.unknown_line
   keyword = heading.words().first() else fail Problem.unknown_line
   kind = Kind.from_name(keyword) else fail Problem.unknown_line
@@ -146,6 +162,7 @@ fn parse_line(bytes: [u8], line_number: Int) -> Entry? {
     :bloc => :bloc(BlocLine { name, weight: parse_weight(values), line_number })
     :rule => :rule(RuleLine { name, needs: parse_needs(values), line_number })
     :set => :change(:set(name, parse_weight(values)))
+    :admit => :change(:admit(name, parse_weight(values)))
   }
 }
 

@@ -207,7 +207,8 @@ test "set changes a bloc for the nearest rule above, and that rule's shares foll
 
 test "a change before the second rule is refused" {
   before = each("bloc A: 1 1 1\n\n", "bloc A: 1 1 1\nrule R: 1 1 1\n")
-  input = "{before}set A: 2 2 2\nrule S: 1 1 1\nrule T: 1 1 1"
+  change = each("set A: 2 2 2", "admit B: 2 2 2", "drop A")
+  input = "{before}{change}\nrule S: 1 1 1\nrule T: 1 1 1"
   expect parse(input) fails Refusal { problem: :early_change, line_number: 3 }
 }
 
@@ -222,6 +223,24 @@ test "a bad change is refused, with its line's number or its rule's" {
     ("set A: 1 0 2\nset a: 1 0 2", :named_twice, 7),
     ("set A: {1 << 60} 0 0", :too_wide, 5),
     ("set A: {1 << 60} 0 0\nset C: {1 << 60} 0 0", :too_wide, 5),
+    ("admit : 1 0 0", :no_name, 6),
+    ("admit X: 0 50% 0", :misplaced_share, 6),
+    ("admit X: 1 0 0 drop A: 2 0 0", :after_numbers, 6),
+    ("admit X\u{1b}[2J: 1 0 0", :unprintable, 6),
+    ("admit a: 1 0 0", :repeated_name, 6),
+    ("admit X: 1 0 0\nbloc x: 1 0 0", :repeated_name, 6),
+    ("drop A\nadmit A: 1 0 0", :repeated_name, 7),
+    ("admit X: 1 0 0\nadmit x: 1 0 0", :repeated_name, 7),
+    ("admit X: 1 0 0\nset X: 2 0 0", :unknown_bloc, 7),
+    ("admit X: 1 0 0\nrule last: 1 0 0\ndrop X", :unknown_bloc, 8),
+    ("admit X: {1 << 60} 0 0", :too_wide, 5),
+    ("dropA", :unknown_line, 6),
+    ("drop", :nobody_to_drop, 6),
+    ("drop A # too small", :unknown_bloc, 6),
+    ("drop A: 1 0 2", :unknown_bloc, 6),
+    ("drop A\ndrop a", :named_twice, 7),
+    ("set A: 1 0 0\ndrop A", :named_twice, 7),
+    ("drop A\ndrop Ré\ndrop C", :nobody_left, 5),
   ]
 
   for (changes, problem, line_number) in cases {
@@ -235,4 +254,20 @@ test "only the senate after all of a rule's changes has to fit, with that rule's
 
   input = "bloc A: {1 << 60} 0 0\nrule now: 1 0 0\nrule next: 1 1 1\nset A: 1 1 1"
   expect parse(input)[1].thresholds == Tallies(1, 1, 1)
+}
+
+test "admit adds blocs at the end, even after every other has been dropped" {
+  rules = parse(
+    "{proposal}admit Z: 5 0 0\ndrop a\nadmit Y: 6 0 0\nbloc D: E: 8 0 0\nrule last: 1 0 0\n"
+      + "drop A\ndrop Ré\ndrop C\ndrop\td: e\nadmit Z: 7 0 0"
+  )
+  expect rules[1].blocs() == ["Ré: 2 1 0", "C: 4 3 1", "D: E: 8 0 0", "Z: 5 0 0", "Y: 6 0 0"]
+  expect rules[1].senate.successors == [none, 0, 1, 2]
+  expect rules[2].blocs() == ["Z: 7 0 0"]
+}
+
+test "the limit of 30 blocs is on the senate after all of a rule's changes" {
+  input = "{bloc_lines(30)}rule now: 1 0 0\nrule swap: 1 0 0\nadmit New: 1 0 0\n"
+  expect parse("{input}drop B1")[1].senate.names.size == 30
+  expect parse(input) fails Refusal { problem: :too_many_blocs, line_number: 32 }
 }
