@@ -1,11 +1,16 @@
 // Works out a rule's own senate from the changes under it.
 part of senate
 
-type Change = set(name: Text, Tallies) | admit(name: Text, Tallies) | drop(name: Text)
+type Change =
+  | set(name: Text, Tallies)
+  | admit(name: Text, Tallies)
+  | drop(name: Text)
+  | merge(members: List<Text>)
+
 type ChangeLine { change: Change, line_number: Int }
 
 // What becomes of a bloc that has a `bloc` line.
-type Fate = unchanged | becomes(name: Text, Tallies) | dropped
+type Fate = unchanged | becomes(name: Text, Tallies) | dropped | joins(earliest: Size)
 
 // The changes that one rule has made so far. None of them depends on another, since a bloc can be
 // named only once.
@@ -41,7 +46,25 @@ fn Draft.apply(edit self, change: Change) {
       @admitted.push((name, weight))
     }
     :drop(name) => @fates[@find_unchanged(name)] = :dropped
+    :merge(members) => @merge(members)
   }
+}
+
+fn Draft.merge(edit self, names: [Text]) {
+  var members = List<Size>()
+  for name in names {
+    bloc = @find_unchanged(name)
+    if members.has(bloc) { fail Problem.named_twice }
+    members.push(bloc)
+  }
+
+  members.sort()
+  name = members.map(bloc => as_listed(@start.names[bloc])).join(" + ")
+  if not @reserve(name) { fail Problem.merged_is_taken }
+  weight = tallies.total(members.map(bloc => @start.weights[bloc]))
+    else panic("the whole senate fits in the word")
+  @fates[members[0]] = :becomes(name, weight)
+  for bloc in members[1..] { @fates[bloc] = :joins(members[0]) }
 }
 
 // Returns false if the name is taken.
@@ -59,11 +82,16 @@ fn Draft.find_unchanged(self, name: Str) -> Size {
 fn Draft.finish(self) -> Senate {
   var blocs = List<(Text, Tallies)>(), successors = List<Size?>()
   for bloc, fate in @fates {
-    successors.push(if fate is :dropped { none } else { blocs.size })
+    successors.push(match fate {
+      :unchanged | :becomes(_, _) => some(blocs.size)
+      :joins(earliest) => successors[earliest]
+      :dropped => none
+    })
+
     match fate {
       :unchanged => blocs.push((@start.names[bloc], @start.weights[bloc]))
       :becomes(name, weight) => blocs.push((name, weight))
-      :dropped => {}
+      :joins(_) | :dropped => {}
     }
   }
 

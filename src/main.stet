@@ -27,6 +27,9 @@ import ./voting { count_minimal, wins_with_nobody_to_spare }
 //     set Harbor Guilds: 30 2 2
 //     admit New Towns: 8 1 0
 //     drop Outer Isles
+//     merge Hill Farmers + River Towns
+//
+// In a merge, put a name in quotes if the report's lists do, as in "Greens + Left" + Farmers.
 //
 data Options {
   file: cli.FileOrDash?,  // the senate, or standard input if it's left out

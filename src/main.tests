@@ -104,6 +104,21 @@ test "a bloc that's admitted or dropped is absent from one side of a comparison"
   })
 }
 
+test "a merged bloc's Before is the exact sum of its members' power" with scenarios {
+  shifts = """
+    Bloc           Before      After  Shift in points
+    North + Isles  66.67%    100.00%         up 33.33
+    South + Moor   33.33%  powerless       down 33.33
+
+    """
+
+  with_tool(() => {
+    changes = "merge Moor + South\nmerge North + Isles"
+    output = run_command("", input: "{council}\nrule next: 5 1 1\n{changes}").stdout
+    expect output.ends_with(shifts)
+  })
+}
+
 test "a heading repeats each share as it was written" with scenarios {
   with_tool(() => {
     output = run_command("", input: "bloc A: 2000 1 0\nrule R: 050.0% >02/4 0/7").stdout

@@ -1,7 +1,7 @@
 // Lines up a rule's blocs with the first rule's, for the rows of a comparison.
 
-// The blocs are given by their positions. An admitted bloc has none before, and a dropped one has
-// none after.
+// The blocs are given by their positions. An admitted bloc has none before, a merged one has
+// several, and a dropped one has none after.
 pub data Pairing { before: List<Size>, after: Size? }
 
 // For each of the first rule's blocs, `successors` has its position under the other rule, which has

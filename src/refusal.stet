@@ -21,6 +21,9 @@ pub table Problem | message: Str {
   early_change    | "a change has to follow a later rule, since the first is the senate as it stands"
   unknown_bloc    | "this names a bloc that has no `bloc` line"
   named_twice     | "one rule's changes can name a bloc only once"
+  bad_members     | "expected names with ` + ` between them, and in quotes if they have a plus"
+  too_few_members | "a merge needs two or more blocs, as in `merge Farmers + Guilds`"
+  merged_is_taken | "the merged bloc is named by its list of members, and that name is taken"
   nobody_left     | "this rule's changes leave no blocs"
   no_blocs        | "there are no blocs, so add a line such as `bloc Farmers: 30 2 1`"
   no_rules        | "there is no rule, so add a line such as `rule current: 51 0 0`"

@@ -3,6 +3,7 @@ part proofs/report
 
 import unicode
 import ./coalitions { Coalition }
+import ./listing { as_listed, nobody }
 import ./minimal { Minimal }
 import ./pairing { Pairing, pair_up }
 import ./percent { Fraction }
@@ -37,20 +38,6 @@ pub fn minimal_heading(rule: ProofOnly<Rule>, found: Minimal) -> Text {
   }
 
   "Minimal winning coalitions: {found.count.with_commas()}{note}\n"
-}
-
-const nobody = "(no blocs at all)"
-
-// A list puts a name in quotes if it could be taken for other blocs, or for none.
-fn as_listed(name: Str) -> Text {
-  claim result == name or result == "\"{name.replace(`"`, `""`)}\""
-
-  // It never shows a bare plus, or looks like the empty coalition.
-  claim if result.has('+') { result.starts_with(`"`) and result.ends_with(`"`) }
-  claim result != nobody
-
-  could_mislead = name.has('+') or name.starts_with(`"`) or name == nobody
-  if could_mislead { "\"{name.replace(`"`, `""`)}\"" } else { name }
 }
 
 // The members' names in the senate's order, from this bloc on, with a plus between each two.

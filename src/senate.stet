@@ -10,6 +10,7 @@ part changes
 import unicode
 import ./coalitions { max_blocs }
 import ./game { Game }
+import ./listing { as_listed, names_in }
 import ./refusal { Problem, Refusal }
 import ./share { Share }
 import ./tallies { Amount, Tallies }
@@ -144,10 +145,16 @@ fn parse_line(bytes: [u8], line_number: Int) -> Entry? {
   if line.chars.any(char => is_line_break(char)) { fail Problem.odd_line_break }
   if line.is_empty() or line.starts_with("#") { return none }
 
-  if line.words().first() == "drop" {
-    dropped = unicode.trim(line.trim_prefix("drop"))
+  // These two have no values, so a colon is just part of a name.
+  if after_keyword(line, "drop") is some(dropped) {
     if dropped.is_empty() { fail Problem.nobody_to_drop }
     return :change(:drop(dropped))
+  }
+
+  if after_keyword(line, "merge") is some(list) {
+    members = names_in(list) else fail Problem.bad_members
+    if members.size < 2 { fail Problem.too_few_members }
+    return :change(:merge(members))
   }
 
   (heading, some(values)) = line.cut_last(':') else fail Problem.unknown_line
@@ -164,6 +171,10 @@ fn parse_line(bytes: [u8], line_number: Int) -> Entry? {
     :set => :change(:set(name, parse_weight(values)))
     :admit => :change(:admit(name, parse_weight(values)))
   }
+}
+
+fn after_keyword(line: Str, keyword: Str) -> Str? {
+  if line.words().first() == keyword { unicode.trim(line.trim_prefix(keyword)) } else { none }
 }
 
 fn is_line_break(char: Char) -> Bool { char is '\n'..='\r' | '\u{85}' | '\u{2028}' | '\u{2029}' }

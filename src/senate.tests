@@ -207,7 +207,7 @@ test "set changes a bloc for the nearest rule above, and that rule's shares foll
 
 test "a change before the second rule is refused" {
   before = each("bloc A: 1 1 1\n\n", "bloc A: 1 1 1\nrule R: 1 1 1\n")
-  change = each("set A: 2 2 2", "admit B: 2 2 2", "drop A")
+  change = each("set A: 2 2 2", "admit B: 2 2 2", "drop A", "merge A + B")
   input = "{before}{change}\nrule S: 1 1 1\nrule T: 1 1 1"
   expect parse(input) fails Refusal { problem: :early_change, line_number: 3 }
 }
@@ -241,6 +241,20 @@ test "a bad change is refused, with its line's number or its rule's" {
     ("drop A\ndrop a", :named_twice, 7),
     ("set A: 1 0 0\ndrop A", :named_twice, 7),
     ("drop A\ndrop Ré\ndrop C", :nobody_left, 5),
+    ("merge", :too_few_members, 6),
+    ("merge A", :too_few_members, 6),
+    (`merge "A + C"`, :too_few_members, 6),
+    ("merge A+C", :bad_members, 6),
+    ("merge A + X", :unknown_bloc, 6),
+    ("admit X: 1 0 0\nmerge A + X", :unknown_bloc, 7),
+    ("merge A + C\ndrop A + C", :unknown_bloc, 7),
+    ("merge A + C + a", :named_twice, 6),
+    ("merge A + C\nmerge Ré + C", :named_twice, 7),
+    ("merge A + C\nset A: 1 0 0", :named_twice, 7),
+    ("drop C\nmerge A + C", :named_twice, 7),
+    ("merge C + A\nbloc a + c: 1 0 0", :merged_is_taken, 6),
+    ("admit a + c: 1 0 0\nmerge C + A", :merged_is_taken, 7),
+    ("merge C + A\nadmit a + c: 1 0 0", :repeated_name, 7),
   ]
 
   for (changes, problem, line_number) in cases {
@@ -270,4 +284,23 @@ test "the limit of 30 blocs is on the senate after all of a rule's changes" {
   input = "{bloc_lines(30)}rule now: 1 0 0\nrule swap: 1 0 0\nadmit New: 1 0 0\n"
   expect parse("{input}drop B1")[1].senate.names.size == 30
   expect parse(input) fails Refusal { problem: :too_many_blocs, line_number: 32 }
+}
+
+test "a merged bloc holds its members' sums, and stands where the earliest stood" {
+  rules = parse(
+    "{proposal}merge \"50+\" + c + RÉ\nmerge e: f + a\nbloc 50+: 8 0 0\nbloc D: 16 0 0\nbloc E: F: 32 1 1"
+  )
+  expect rules[1].blocs() == ["A + E: F: 33 1 3", `Ré + C + "50+": 14 4 1`, "D: 16 0 0"]
+  expect rules[1].senate.successors == [0, 1, 1, 1, 2, 0]
+}
+
+test "damaged shares and changes are read or refused, and never panic" (
+  position: u8,
+  inserted: List<u8>,
+) {
+  changes =
+    "rule S: >2/3 5.25% 0\nset A: 1 2 3\nadmit É: 1 0 0\nmerge \"C\" + Ré\nrule T: 1 1 1\ndrop Ré"
+  at = Int(position) % changes.size
+  damaged = concat([proposal, changes.bytes[..at], inserted, changes.bytes[at + 1..]])
+  _ = parse(damaged) catch _ { return }
 }
