@@ -202,7 +202,9 @@ fn looks_like_a_share(word: Str) -> Bool {
   is_number(numerator) and is_number(denominator)
 }
 
-fn is_number(word: Str) -> Bool { word.bytes.all(byte => byte.is_digit()) }
+fn is_number(word: Str) -> Bool {
+  not word.is_empty() and word.bytes.all(byte => byte.is_digit())
+}
 
 fn parse_weight(values: Str) -> Tallies {
   [seats, regions, committees] =

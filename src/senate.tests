@@ -58,8 +58,15 @@ test "a remark after a rule's shares doesn't take their place, even if a share i
 }
 
 test "a name may still have what only resembles shares" {
-  [rule] = parse("bloc Act: 1/2 3 4: 5 0 0\nrule Due: 1/2/2027 10 30: 3 0 0") else panic("one rule")
-  expect rule.senate.names == ["Act: 1/2 3 4"] and rule.name == "Due: 1/2/2027 10 30"
+  name = each(
+    "Due: 1/2/2027 10 30",
+    "Session: 2026 / 2027",
+    "Plan: 2 > 1",
+    "Up: 5 % 2",
+    "Act: 2/3 or 55%",
+  )
+  rules = parse("bloc Act: 1/2 3 4: 5 0 0\nrule {name}: 3 0 0")
+  expect rules[0].senate.names == ["Act: 1/2 3 4"] and rules[0].name == name
 }
 
 test "a share is of its own tally's total, with the blocs that come after the rule" {
