@@ -257,6 +257,57 @@ test "a mistake prints one message and no report" with scenarios {
   })
 }
 
+const golden = embed "golden/"
+
+fn golden_text(name: Str) -> Text {
+  (_, contents) = golden.first_where(file => file.0 == name) else panic("no such golden file")
+  contents.utf8_lossy()
+}
+
+test "the owner's samples of shares and changes give their whole reports" with scenarios {
+  (name, listed) = each(("shares", 2), ("large_shares", 10), ("changes", 3), ("quoted_merge", 10))
+  with_tool(() => {
+    expect run_command("--list {listed}", input: golden_text("{name}.txt"))
+      == CommandResult { stdout: golden_text("{name}.report") }
+  })
+}
+
+test "a mistake in a share or a change says what's wrong on which line" with scenarios {
+  two = "bloc A: 3 0 0\nbloc B: 2 0 0\n"
+  thirty = List.filled_by(30, i => "bloc B{i + 1}: 1 0 0\n").join("")
+  swap = "rule swap: >1/2 0 0\nadmit New: 1 0 0\ndrop B1\n"
+  cases: List<(Text, Text)> = [
+    (
+      "{two}bloc C: 2 0 0\nrule now: 4 0 0\nrule next: 4 0 0\nset B: 1 0 0\nmerge A + b\n",
+      "line 7: one rule's changes can name a bloc only once",
+    ),
+    (
+      "{two}rule now: 3 0 0\ndrop B\nrule next: 3 0 0\n",
+      "line 4: a change has to follow a later rule, since the first is the senate as it stands",
+    ),
+    (
+      "{thirty}rule now: >1/2 0 0\n{swap}rule grow: >1/2 0 0\nadmit New: 1 0 0\n",
+      "line 35: a senate can have at most 30 blocs",
+    ),
+    (
+      "{two}rule now: 2/3 0 0 # was: 1/2 0 0\n",
+      "line 3: nothing can follow the three numbers, so put the rest on its own line",
+    ),
+  ]
+
+  with_tool(() => {
+    for (input, message) in cases {
+      expect run_command("", input: input)
+        == CommandResult { exit_code: 1, stderr: "decide: {message}\n" }
+    }
+  })
+}
+
+test "--help shows shares and each kind of change" with scenarios {
+  sample = each("66.67% >1/2", "\nset ", "\nadmit ", "\ndrop ", "\nmerge ")
+  with_tool(() => { expect run_command("--help").stdout.contains(sample) })
+}
+
 test "a reader that goes away ends the tool with 141" with scenarios {
   with_tool(() => {
     process = start_command("council")
