@@ -218,12 +218,13 @@ def check_extreme(rng, bloc_count):
     check(list(zip(*tallies)), tuple(thresholds))
 
 
-rng = random.Random(int(sys.argv[1]) if len(sys.argv) > 1 else 1)
-for bloc_count, scale in itertools.product(range(14, 27), SCALES):
-    check_random(rng, bloc_count, scale)
-for bloc_count, scale in zip((27, 30, 28, 29, 30), SCALES):
-    check_random(rng, bloc_count, scale)
-for bloc_count in list(range(2, 21)) * 15 + [24, 27]:
-    check_extreme(rng, bloc_count)
-for bloc_count, scale in itertools.product(range(2, 23, 2), SCALES):
-    check_shifts(rng, bloc_count, scale)
+if __name__ == "__main__":
+    rng = random.Random(int(sys.argv[1]) if len(sys.argv) > 1 else 1)
+    for bloc_count, scale in itertools.product(range(14, 27), SCALES):
+        check_random(rng, bloc_count, scale)
+    for bloc_count, scale in zip((27, 30, 28, 29, 30), SCALES):
+        check_random(rng, bloc_count, scale)
+    for bloc_count in list(range(2, 21)) * 15 + [24, 27]:
+        check_extreme(rng, bloc_count)
+    for bloc_count, scale in itertools.product(range(2, 23, 2), SCALES):
+        check_shifts(rng, bloc_count, scale)
