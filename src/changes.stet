@@ -25,6 +25,8 @@ type Draft {
 }
 
 fn Senate.after_changes(self, positions: Map<Text, Size>, rule: RuleLine) -> Senate {
+  claim if succeeds { result.successors.size == @names.size }
+
   var draft = Draft { start: self, positions, fates: List.filled(@names.size, Fate.unchanged) }
   for line in rule.changes {
     draft.apply(line.change) catch problem {
@@ -82,6 +84,8 @@ fn Draft.find_unchanged(self, name: Str) -> Size {
 fn Draft.finish(self) -> Senate {
   var blocs = List<(Text, Tallies)>(), successors = List<Size?>()
   for bloc, fate in @fates {
+    invariant successors.size == bloc and are_below(successors, blocs.size)
+
     successors.push(match fate {
       :unchanged | :becomes(_, _) => some(blocs.size)
       :joins(earliest) => successors[earliest]

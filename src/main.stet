@@ -8,7 +8,7 @@ import system
 import ./minimal { Minimal }
 import ./power { Power }
 import ./report
-import ./senate { Rule }
+import ./senate { Rule, all_start_from_the_first }
 import ./voting { count_minimal, wins_with_nobody_to_spare }
 
 // Reports how often each voting bloc is decisive. The input has up to 30 blocs, and one or more
@@ -61,6 +61,8 @@ fn examine(rule: Rule, list_size: Size) -> Findings {
 }
 
 fn print_report(rules: [Rule], list_size: Size, add: fn([u8]) fails io.Error) {
+  proved require all_start_from_the_first(rules)
+
   batch_size = (max_batch_listed / max(list_size, 1)).clamp(1, max_batch_rules)
   var powers = List<Power>()
   for first in 0..rules.size by batch_size {

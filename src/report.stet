@@ -9,7 +9,7 @@ import ./pairing { Pairing, pair_up }
 import ./percent { Fraction }
 import ./power { Power }
 import ./proofs/counting { never_decisive_means_powerless }
-import ./senate { Rule }
+import ./senate { Rule, all_start_from_the_first }
 import ./tallies { Tally }
 import ./voting {
   changes_no_outcome, count_decisive, count_minimal, is_member, wins_with_nobody_to_spare,
@@ -107,7 +107,7 @@ pub spec fn are_for_the_rules(rules: [Rule], powers: [Power]) -> Bool {
 
 // Compares one of the rules with the first.
 pub fn comparison(rules: [Rule], powers: [Power], to: Size) -> Text {
-  proved require are_for_the_rules(rules, powers)
+  proved require are_for_the_rules(rules, powers) and all_start_from_the_first(rules)
 
   var rows: List<List<Text>> = [["Bloc", "Before", "After", "Shift in points"]]
   senate = rules[to].senate
@@ -145,10 +145,22 @@ fn comparison_row(rules: [Rule], powers: [Power], to: Size, pairing: Pairing) ->
       == changes_no_outcome(rules[to].senate.weights, rules[to].thresholds, bloc)
   }
 
+  // Before is the exact sum of the members' power, and is rounded only once.
+  claim if not shows_no_power(result[1]) {
+    result[1]
+      == Fraction(pairing.before.sum(bloc => powers[0].decisive[bloc]), powers[0].decisive.sum())
+        .percent()
+  }
+
   // A shift runs from Before to After, and not the other way.
   claim if shows_no_power(result[2]) { not result[3].starts_with("up") }
   claim if shows_no_power(result[1]) {
     result[3].starts_with("up") == not shows_no_power(result[2])
+  }
+
+  proof if to < powers.size {
+    only_the_powerless_have_no_count(rules[0], powers[0])
+    only_the_powerless_have_no_count(rules[to], powers[to])
   }
 
   before = pairing.before.sum(bloc => powers[0].decisive[bloc])

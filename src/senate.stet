@@ -11,6 +11,7 @@ import unicode
 import ./coalitions { max_blocs }
 import ./game { Game }
 import ./listing { as_listed, names_in }
+import ./pairing { are_below }
 import ./refusal { Problem, Refusal }
 import ./share { Share }
 import ./tallies { Amount, Tallies }
@@ -26,6 +27,7 @@ pub type Senate {
   pub readonly successors: List<Size?>,
 }
   claim 1 <= @weights.size <= max_blocs and @names.size == @weights.size
+  claim are_below(@successors, @names.size)
 
 // A threshold as a rule's line gives it. The box keeps a file of very many plain rules small.
 pub type Need = number(Amount) | share(Box<Share>)
@@ -83,10 +85,19 @@ type Entry = bloc(BlocLine) | rule(RuleLine) | change(Change)
 type BlocLine { name: Text, weight: Tallies, line_number: Int }
 type RuleLine { name: Text, needs: [Need; 3], line_number: Int, changes: List<ChangeLine> = [] }
 
+// Each rule says what becomes of every one of the first rule's blocs.
+pub spec fn all_start_from_the_first(rules: [Rule]) -> Bool {
+  every rule in rules { rule.senate.successors.size == rules[0].senate.names.size }
+}
+
 pub fn parse(input: [u8]) -> List<Rule> {
+  claim if succeeds { all_start_from_the_first(result) }
+
   var blocs = List<BlocLine>(), rules = List<RuleLine>(), line_number = 0
   var positions = Map<Text, Size>(), rule_names = Set<Text>()
   for line in (input.strip_prefix(byte_order_mark) else input).split('\n') {
+    invariant rules.is_empty() or rules[0].changes.is_empty()
+
     line_number += 1
     {
       entry = parse_line(line, line_number) else continue
@@ -125,16 +136,32 @@ pub fn parse(input: [u8]) -> List<Rule> {
     successors: List.filled_by(blocs.size, bloc => some(bloc)),
   })
 
-  rules.map(rule => {
-    senate = if rule.changes.is_empty() {
+  settle(rules, start, positions)
+}
+
+// Gives each rule its own senate and thresholds.
+fn settle(lines: [RuleLine], start: Frozen<Senate>, positions: Map<Text, Size>) -> List<Rule> {
+  proved require start.successors.size == start.names.size
+  proved require lines.is_empty() or lines[0].changes.is_empty()
+  claim if succeeds { all_start_from_the_first(result) }
+
+  var rules = List<Rule>()
+  for done, line in lines {
+    invariant rules.size == done and (done == 0 or rules[0].senate.names == start.names)
+    invariant every rule in rules { rule.senate.successors.size == start.names.size }
+
+    senate = if line.changes.is_empty() {
       start
     } else {
-      Frozen.of(start.after_changes(positions, rule))
+      Frozen.of(start.after_changes(positions, line))
     }
 
-    Rule(rule.name, senate, rule.needs)
-      else fail Refusal { problem: :too_wide, line_number: rule.line_number }
-  })
+    rule = Rule(line.name, senate, line.needs)
+      else fail Refusal { problem: :too_wide, line_number: line.line_number }
+    rules.push(rule)
+  }
+
+  rules
 }
 
 // Returns none for a blank line or a comment.

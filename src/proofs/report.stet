@@ -1,4 +1,5 @@
-// Taking the lowest bit each time names every member once, in the senate's order.
+// Taking the lowest bit each time names every member once, in the senate's order. And a count is 0
+// just for a bloc that's powerless.
 part of report
 
 // It has the coalition's members from its own first one on.
@@ -23,4 +24,13 @@ proof fn outsiders_are_skipped(names: [Text], coalition: Coalition, from: Int, t
   claim names_from(names, coalition, from) == names_from(names, coalition, to)
 
   if from < to { outsiders_are_skipped(names, coalition, from + 1, to) }
+}
+
+proof fn only_the_powerless_have_no_count(rule: Rule, power: Power) {
+  require power.is_exact(rule.senate.weights, rule.thresholds)
+  claim every bloc, count in power.decisive {
+    (count == 0) == changes_no_outcome(rule.senate.weights, rule.thresholds, bloc)
+  } by {
+    never_decisive_means_powerless(rule.senate.weights, rule.thresholds, bloc)
+  }
 }
