@@ -3,7 +3,8 @@
 ## Open questions about the spec
 - **Can a rule's name have a colon that's followed by three values, if one of them is a share?**
   Taken as no, though `rule Plan: 1/2 3 4: 51 0 0` was read before there were shares. It can't be
-  told from a rule with something after its values. A bloc takes no shares, so it may have that name.
+  told from a rule with something after its values. The same goes for a mistaken share, such as
+  `3/2`. A bloc takes no shares, so it may still have such a name.
 - **May a merge leave out the spaces around a plus?** Taken as no, since a list always has them.
   Otherwise `merge A+B + C` would merge A, B and C where the clerk meant the bloc `A+B`.
 
@@ -15,8 +16,8 @@
 4. A bloc is called powerless only if it changes no outcome.
 5. Every listed minimal winning coalition wins, and loses when any one member leaves.
 6. Thirty blocs are measured at many millions of coalitions a second.
-7. A rule's counts, table and list are exactly what its senate and thresholds would give if they were
-   written out as a file of their own. Its changes touch no other rule.
+7. A rule's counts, table and list are exactly what its senate and thresholds would give if they
+   were written out as a file of their own. Its changes touch no other rule.
 8. A threshold from a share is never off by one, at any total that fits. It's the least whole number
    that reaches that share of the rule's own senate, or with `>`, that exceeds it.
 9. A comparison accounts for every bloc of both senates exactly once, so no power is lost or counted
@@ -32,19 +33,19 @@
   comment.
 - Two blocs, or two rules, can't have names that differ only in case. Names that only look alike,
   such as two that differ by an invisible character, are allowed.
-- An admitted or merged bloc can't have the name of any `bloc` line, even one that its rule drops. If
-  two changes under one rule name the same bloc or give the same name, the later line is blamed.
+- An admitted or merged bloc can't have the name of any `bloc` line, even one that its rule drops.
+  If two changes under one rule name the same bloc or give the same name, the later line is blamed.
 - A share has only digits around its `/` or its decimal point, and no space after its `>`. So `.5%`,
   `5.%` and `1/1,000` are refused.
-- A share may be 0, and so may its total. Then the threshold is 0, or 1 with `>`. `>100%` is one more
-  than the total.
+- A share may be 0, and so may its total. Then the threshold is 0, or 1 with `>`. `>100%` is one
+  more than the total.
 - A threshold may be more than all the blocs have. Then nothing wins, and every bloc is powerless.
 - If all three thresholds are 0, everything wins and every bloc is powerless. The one minimal
   winning coalition is listed as `(no blocs at all)`.
 - Percentages are rounded half up. One that would be rounded to 0 or 100 is shown as `<0.01%` or
   `>99.99%`. A shift is worked out before rounding, and a powerless bloc has a share of 0 in it.
 - Every tally needs room in the word, even one that no rule asks for.
-- If the numbers don't fit in the word, the message names the first `bloc` line that takes the totals
-  past it. If those fit, it names the first rule that doesn't, after all its changes. A number that's
-  too large by itself is blamed on its own line, even in a change.
+- If the numbers don't fit in the word, the message names the first `bloc` line that takes the
+  totals past it. If those fit, it names the first rule that doesn't, after all its changes. A
+  number that's too large by itself is blamed on its own line, even in a change.
 - If any line is refused, no report is printed, even for the rules that were fine.

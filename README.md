@@ -6,11 +6,12 @@ shift it. It tries every coalition, so its counts are exact.
     stet build -o tmp/decide
     tmp/decide examples/senate.txt
     tmp/decide --list 2 < examples/senate.txt
+    tmp/decide examples/proposal.txt
 
 ## The input
 Each line gives whole numbers of seats, regions and committees: what a bloc holds, or what a rule
 needs. A coalition wins if it reaches all three thresholds. A line that starts with `#` is a
-comment, and nothing can follow a line's three numbers.
+comment, and nothing can follow a line's three values.
 
     bloc Capital League:   42 1 4
     bloc Harbor Guilds:    27 2 2
@@ -23,6 +24,34 @@ comment, and nothing can follow a line's three numbers.
 The three tallies share one word. Each takes the bits of its total, or of its threshold if that's
 larger, and together they may take 61. So a million of each fits, as do a billion seats with 30,000
 regions and 30,000 committees.
+
+### Shares
+A rule's threshold may be a share of that tally's total, up to the whole. It's a fraction with a
+denominator from 1 to 1,000,000, or a percentage with at most two decimals. The threshold is the
+least whole number that reaches the share, or with `>` in front, that exceeds it. So
+`rule reform: 55% >1/2 0` has this heading:
+
+    Rule "reform" needs 55 seats (55% of 100), 6 regions (more than 1/2 of 11) and 0 committees.
+
+### Changes
+Every rule starts from the senate of the `bloc` lines, wherever they stand. The first rule is that
+senate as it is. Under a later rule, these lines change it for that rule alone:
+
+    rule enlarged:         >1/2 2/3 0
+    set Harbor Guilds:     30 2 2
+    admit New Towns:        8 1 0
+    drop Outer Isles
+    merge Hill Farmers + River Towns
+
+- `set` gives a bloc new weights, `admit` adds a bloc at the end, and `drop` removes one.
+- `merge` makes two or more blocs one, which holds their sums and stands where the earliest stood.
+  Write them as the report's lists do, quotes included, in any order. Its name is that list in the
+  senate's order.
+- `set`, `drop` and `merge` name blocs that have `bloc` lines, in any case of letters. One rule's
+  changes can name a bloc only once, and an admitted or merged bloc needs a name that isn't taken.
+
+A rule's shares, counts, table and list are those of its own senate, after all its changes. That
+senate has to have 1 to 30 blocs, and fit in the word.
 
 ## The report
 For each rule, it prints a table and the minimal winning coalitions, which have no member to spare.
@@ -43,7 +72,8 @@ For each rule, it prints a table and the minimal winning coalitions, which have 
 
 - **Decisive** counts the coalitions that win with the bloc and lose without it.
 - **How often** is that count out of all the coalitions that the bloc is in.
-- **Power** is its share of all the blocs' counts (the Banzhaf index), or `powerless` if it has none.
+- **Power** is its share of all the blocs' counts (the Banzhaf index), or `powerless` if it has
+  none.
 - `--list N` lists up to N coalitions, or 10 by default. Those of one size follow the blocs' order.
 - A list puts a name in quotes if it has a `+`, starts with a quote or is `(no blocs at all)`, and
   doubles any quote inside. So `"Greens + Left" + Farmers` has two members.
@@ -58,6 +88,17 @@ Then each later rule is compared with the first.
     Hill Farmers    23.08%  28.00%          up 4.92
     River Towns      7.69%  12.00%          up 4.31
     Outer Isles      7.69%  12.00%          up 4.31
+
+A dropped bloc keeps its old place there. The side that a bloc is missing from reads `absent`, which
+counts as 0 in the shift. A merged bloc's Before is the exact sum of its members' power, or
+`powerless` if they all were.
+
+    Bloc                        Before      After  Shift in points
+    Capital League              38.46%     20.00%       down 18.46
+    Harbor Guilds               23.08%     20.00%        down 3.08
+    Hill Farmers + River Towns  30.77%     60.00%         up 29.23
+    Outer Isles                  7.69%     absent        down 7.69
+    New Towns                   absent  powerless             none
 
 The exit code is 1 for a mistake in the input, 2 for a wrong option or a file that can't be read,
 101 if the report couldn't be written, and 141 if its reader went away, as with `| head`.
@@ -91,13 +132,20 @@ Proved, for every senate and rule:
   word, whose shortfalls are exact too (`words_decide_every_coalition`).
 - **Fitting.** Packing refuses the numbers exactly if no layout of the word has room for their
   totals and thresholds, and it never crashes (`Game.new`).
+- **Shares.** A threshold from a share is the least number that reaches it, or exceeds it with `>`,
+  at any total that fits (`Share.threshold`). That total is the one in the rule's own senate
+  (`Rule`).
 - **Counts.** The number of winning coalitions, and each bloc's decisive count, are what trying
   every coalition by plain sums would give. Blocs with identical weights get identical counts
   (`power.measure`). That covers the walk, the counter and the division among cores.
 - **Powerless.** A bloc's row has its own name and its exact count under that table's rule. Its
   Power is `powerless`, and its How often is 0.00%, exactly if it changes no outcome (`power_row`).
-  That word is right in a comparison's Before and After too. A bloc that stops being powerless is
-  shown as going up, and one that ends powerless never is (`comparison_row`).
+  That word is right in a comparison's Before and After too, where a merged bloc was powerless
+  exactly if all its members were. A bloc that gains power from being powerless or absent is shown
+  as going up, and one that ends that way never is (`comparison_row`).
+- **Comparisons.** When two senates are lined up, each bloc of either is in exactly one row, and
+  only once (`pair_up`). A row reads `absent` on just the side where it has no bloc, and its Before
+  is the exact sum of its blocs' power (`comparison_row`).
 - **Minimal coalitions.** Their count is exact, and one is left off the list only if the list is
   full of earlier ones (`minimal.find`). That covers the search's pruning and its remembered counts.
   Each line names just its coalition's members, in the senate's order (`coalition_lines`),
@@ -114,11 +162,15 @@ Checked on every run, by checks that are proved to mean this. The program would 
 Only tested:
 - **That a run finishes.** The proofs are about the answers that are given. They don't rule out a
   hang, or a stop at an overflow, an index out of range or one of the checks above.
-- **Reading the input,** with its errors and exit codes. The proofs start from the parsed numbers.
+- **Reading the input,** with its errors and exit codes. The proofs start from the parsed numbers
+  and shares.
+- **Making a rule's changes.** The proofs take a rule's senate as given, along with what each bloc
+  became in it. That those are what its lines ask for is tested.
 - **The rest of the report.** The proofs end at a table's cells and a list's lines. They don't cover
-  the headings, the columns that repeat the weights, which fraction each percentage or shift is of,
-  how its digits are written, or how the pieces are laid out and printed. That a list's line can be
-  read in only one way is tested on drawn names.
+  the headings, the columns that repeat the weights, the order of a comparison's rows, which
+  fraction each shift or percentage other than Before is of, how its digits are written, or how the
+  pieces are laid out and printed. That a list's line can be read in only one way is tested on drawn
+  names.
 - **Speed.** A test asks for 50 million coalitions a second on 30 blocs.
 
 The tests compare the program with a slow model on small senates. They compare the built program
@@ -126,3 +178,7 @@ with a second model, which works out every coalition, on random senates of up to
 lopsided ones that fill the word (test/every_coalition.py). That covers the headings too, and the
 shifts between rules for up to 22 blocs. On 30 blocs, they also compare it with counts from
 binomials, and with the report that its first version printed for examples/thirty.txt.
+
+On random files with shares and changes, for up to 30 blocs, each rule's part of the report has to
+be that of its senate written out as a file of its own. A third model makes the changes, and works
+out the thresholds and the comparisons in exact fractions (test/proposals.py).
