@@ -84,6 +84,8 @@ fn Draft.find_unchanged(self, name: Str) -> Size {
 fn Draft.finish(self) -> Senate {
   var blocs = List<(Text, Tallies)>(), successors = List<Size?>()
   for bloc, fate in @fates {
+    // Each successor so far is one of the blocs so far. Without this, the proof needs a long
+    // search.
     invariant successors.size == bloc and are_below(successors, blocs.size)
 
     successors.push(match fate {

@@ -35,6 +35,7 @@ pub fn pair_up(successors: [Size?], bloc_count: Size) -> List<Pairing> {
 
   var rows = List<Pairing>(), next: Size = 0
   for bloc, successor in successors {
+    // A merged bloc's row is added at its earliest member, and already has the later ones.
     invariant next <= bloc_count and are_paired_so_far(rows, successors, bloc, next)
 
     if successor is none {
@@ -74,7 +75,6 @@ fn row_for(successors: [Size?], after: Size) -> Pairing {
 
   var before = List<Size>()
   for bloc, successor in successors {
-    invariant every its in before { its < bloc and successors[its] == after }
     invariant every other in 0..successors.size {
       before.count(its => its == other)
         == if other < bloc and successors[other] == after { 1 } else { 0 }

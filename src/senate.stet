@@ -96,8 +96,6 @@ pub fn parse(input: [u8]) -> List<Rule> {
   var blocs = List<BlocLine>(), rules = List<RuleLine>(), line_number = 0
   var positions = Map<Text, Size>(), rule_names = Set<Text>()
   for line in (input.strip_prefix(byte_order_mark) else input).split('\n') {
-    invariant rules.is_empty() or rules[0].changes.is_empty()
-
     line_number += 1
     {
       entry = parse_line(line, line_number) else continue
@@ -146,10 +144,7 @@ fn settle(lines: [RuleLine], start: Frozen<Senate>, positions: Map<Text, Size>) 
   claim if succeeds { all_start_from_the_first(result) }
 
   var rules = List<Rule>()
-  for done, line in lines {
-    invariant rules.size == done and (done == 0 or rules[0].senate.names == start.names)
-    invariant every rule in rules { rule.senate.successors.size == start.names.size }
-
+  for line in lines {
     senate = if line.changes.is_empty() {
       start
     } else {
