@@ -1,12 +1,10 @@
 # Notes
 
 ## Open questions about the spec
-- **Can a rule's name have a colon that's followed by three values, if one of them is a share?**
-  Taken as no, though `rule Plan: 1/2 3 4: 51 0 0` was read before there were shares. It can't be
-  told from a rule with something after its values. The same goes for a mistaken share, such as
-  `3/2`. A bloc takes no shares, so it may still have such a name.
-- **May a merge leave out the spaces around a plus?** Taken as no, since a list always has them.
-  Otherwise `merge A+B + C` would merge A, B and C where the clerk meant the bloc `A+B`.
+- **Does `--with` list a coalition that needs every partner, but would win without the bloc itself?**
+  Taken as no. "No partner to spare" could be read that way, but the spec says that every listed
+  coalition loses when any one member leaves (rule 5). So the list is the usual one, less the
+  coalitions that lack the bloc, and a powerless bloc's count is 0.
 
 ## Rules that must always hold
 1. A coalition wins exactly when it reaches all three thresholds. One tally never spills into
@@ -22,13 +20,17 @@
    that reaches that share of the rule's own senate, or with `>`, that exceeds it.
 9. A comparison accounts for every bloc of both senates exactly once, so no power is lost or counted
    twice.
+10. `--with` changes no table and no comparison.
+11. A list's heading counts exactly the lines that a long enough list would have, and a shorter list
+    is the start of that one, with `--with` or without.
 
 ## Other rules
 - A coalition holds the sum of its members' regions and committees, so no two blocs share one.
 - A name runs up to the last colon on its line. It can't have control characters, or a colon that's
-  followed by three values. So a remark or a second entry after a line's values is refused.
+  followed by three values. So a remark or a second entry after a line's values is refused. In a
+  rule's name those values include shares, even mistaken ones such as `3/2`.
 - The name after `drop` is the rest of its line. Only `merge` reads quotes, and it also accepts them
-  around a name that doesn't need them.
+  around a name that doesn't need them. It needs a space on each side of a plus.
 - Lines end with LF or CR LF. Any other line break in the middle of a line is refused, even in a
   comment.
 - Two blocs, or two rules, can't have names that differ only in case. Names that only look alike,
@@ -49,3 +51,7 @@
   totals past it. If those fit, it names the first rule that doesn't, after all its changes. A
   number that's too large by itself is blamed on its own line, even in a change.
 - If any line is refused, no report is printed, even for the rules that were fine.
+- `--with` follows a bloc into a merge only if it has a `bloc` line. An admitted or merged bloc is
+  found by its name alone, so `A + B` is absent where A and B are apart, or are merged with C too.
+- The argument after `--with` is always the name, even if it starts with a dash. Spaces around it
+  are ignored, and quotes are part of it.
