@@ -49,14 +49,14 @@ type Findings { power: Power, summary: Text, minimal: Minimal }
 
 fn examine(rule: Rule, list_size: Size) -> Findings {
   claim result.power.is_exact(rule.senate.weights, rule.thresholds)
-  claim result.minimal.count == count_minimal(rule.senate.weights, rule.thresholds)
+  claim result.minimal.count == count_minimal(rule.senate.weights, rule.thresholds, none)
   claim every coalition in result.minimal.smallest {
     wins_with_nobody_to_spare(rule.senate.weights, rule.thresholds, coalition)
   }
 
   game = rule.game()
   (found, measured) =
-    parallel.both_complete(() => minimal.find(game, list_size), () => power.measure(game))
+    parallel.both_complete(() => minimal.find(game, none, list_size), () => power.measure(game))
   Findings { summary: report.rule_summary(rule, measured), power: measured, minimal: found }
 }
 

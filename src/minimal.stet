@@ -4,10 +4,12 @@
 // already win, or can't win even with all the blocs that are left. The last few blocs are tried in
 // every combination at once (tail.stet). Many different choices leave the same problem for the
 // remaining blocs, so it remembers recent counts.
+//
+// If only one bloc's coalitions are wanted, that bloc comes first, and has joined from the start.
 part proofs/minimal
 
 import ./audit { is_minimal_winning }
-import ./coalitions { Coalition }
+import ./coalitions { Bloc, Coalition, has_member }
 import ./game { Game }
 import ./layout {
   Layout, a_guard_means_no_shortfall, filling_settles_a_field, is_winning, packed_sums_add_up,
@@ -22,7 +24,7 @@ import ./tail {
   Subsets, Tail, has_subset, max_tail_blocs, needs_the_first, subset_count, subsets_below,
 }
 import ./tallies { Tallies, TallySet }
-import ./voting { Held, count_minimal, is_listed_before, is_member, wins_with_nobody_to_spare }
+import ./voting { Held, count_minimal, is_listed_before, is_member, is_minimal_with }
 
 const max_memo_bits = 12
 
@@ -32,10 +34,12 @@ pub data Minimal {
   smallest: List<Coalition>,
 }
 
-pub fn find(game: Game, list_size: Size) -> Minimal {
+// Given a member, it counts and lists only the coalitions that have that bloc.
+pub fn find(game: Game, member: Size?, list_size: Size) -> Minimal {
+  require if member is some(bloc) { bloc < game.weights.size } else { true }
   claim every coalition in result.smallest {
     coalition < 1 << game.weights.size
-      and wins_with_nobody_to_spare(game.weights, game.thresholds, coalition)
+      and is_minimal_with(game.weights, game.thresholds, member, coalition)
   }
 
   // The list is as long as it can be, is in order, and repeats nothing.
@@ -47,17 +51,21 @@ pub fn find(game: Game, list_size: Size) -> Minimal {
   }
 
   // The count is exact, and one is left off the list only if the list is full of earlier ones.
-  claim result.count == count_minimal(game.weights, game.thresholds)
+  claim result.count == count_minimal(game.weights, game.thresholds, member)
   claim every coalition in 0..1 << game.weights.size {
-    if wins_with_nobody_to_spare(game.weights, game.thresholds, coalition) {
+    if is_minimal_with(game.weights, game.thresholds, member, coalition) {
       is_accounted_for(u32(coalition), result.smallest, list_size)
     }
   }
 
-  found = search(game, list_size, max_tail_blocs)
+  found = search(game, member, list_size, max_tail_blocs)
   for coalition in found.smallest {
     if not is_minimal_winning(game.weights, game.thresholds, coalition) {
       panic("the search found a coalition that isn't a minimal winning one")
+    }
+
+    if member is some(bloc) and not has_member(coalition, bloc) {
+      panic("the search found a coalition that lacks the bloc that was asked for")
     }
   }
 
@@ -109,15 +117,15 @@ type Search {
   }
 
 // Tests pass a short tail, so that a small senate has many levels.
-fn search(game: Game, list_size: Size, tail_size: Size) -> Minimal {
-  claim result.count == count_minimal(game.weights, game.thresholds)
+fn search(game: Game, member: Size?, list_size: Size, tail_size: Size) -> Minimal {
+  claim result.count == count_minimal(game.weights, game.thresholds, member)
   claim every coalition in 0..1 << game.weights.size {
-    if wins_with_nobody_to_spare(game.weights, game.thresholds, coalition) {
+    if is_minimal_with(game.weights, game.thresholds, member, coalition) {
       is_accounted_for(u32(coalition), result.smallest, list_size)
     }
   }
 
-  var state = Search(game, list_size, tail_size)
+  var state = Search(game, member, list_size, tail_size)
   nobody = Partial { members: 0, word: game.empty_word, watched: 0, settled: 0 }
   proof {
     nobody_holds_nothing(game.counted)
@@ -125,10 +133,11 @@ fn search(game: Game, list_size: Size, tail_size: Size) -> Minimal {
     word_is_true(state.plan, 0)
   }
 
-  count = if is_winning(nobody.word, game.guards) {
-    state.count_winner(proof_only(0), nobody)
-  } else if game.bloc_count() > 0 {
-    state.count_from(0, nobody)
+  (at, start) = if member is none { (0, nobody) } else { (1, nobody.joined_by(state.levels[0], 0)) }
+  count = if is_winning(start.word, game.guards) {
+    state.count_winner(proof_only(at), start)
+  } else if at < game.bloc_count() {
+    state.count_from(at, start)
   } else {
     proof an_empty_senate_has_no_completions(state.plan, nobody, state.shortlist)
     0
@@ -138,13 +147,14 @@ fn search(game: Game, list_size: Size, tail_size: Size) -> Minimal {
   Minimal { count, smallest: state.shortlist.into_list() }
 }
 
-fn Search.new(game: Game, list_size: Size, tail_size: Size) -> Search {
+fn Search.new(game: Game, member: Size?, list_size: Size, tail_size: Size) -> Search {
   require 1 <= tail_size <= max_tail_blocs
   claim result.plan.game == game and result.shortlist.limit == list_size
 
-  order = game.largest_first()
-  proof order_changes_no_set(order, range_list(0, game.weights.size), game.weights.size)
-  tail_level = max(order.size - tail_size, 0)
+  order = deciding_order(game, member)
+
+  // The tail tries its blocs both in and out, so it can't have the member.
+  tail_level = max(order.size - tail_size, if member is none { 0 } else { 1 })
   var field_bits = [u64(0); 8]
   for chosen in 0..8 { field_bits[chosen] = game.layout.field_bits(chosen) }
   Search {
@@ -158,6 +168,18 @@ fn Search.new(game: Game, list_size: Size, tail_size: Size) -> Search {
     shortlist: Shortlist(list_size),
     plan: proof_only(plan_for(game, order)),
   }
+}
+
+// The member comes first if there is one, and then the others from the largest down.
+fn deciding_order(game: Game, member: Size?) -> List<Bloc> {
+  var order = game.largest_first()
+  proof order_changes_no_set(order, range_list(0, game.weights.size), game.weights.size)
+  if member is some(bloc) {
+    _ = order.remove(order.find(bloc) else panic("the member is one of the game's blocs"))
+    order.insert(0, bloc)
+  }
+
+  order
 }
 
 // Counts the minimal coalitions that undecided blocs can make of a partial one that doesn't win,

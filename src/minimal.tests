@@ -1,15 +1,24 @@
-import ./model { BlocCount, Scale, Vote, minimal_coalitions, random_vote }
+import ./model { BlocCount, Scale, Vote, minimal_coalitions, random_vote, those_with }
 import ./tallies { Tallies }
 
-fn minimal_of(vote: Vote, list_size: Size) -> Minimal {
-  find(Game(vote.weights, vote.thresholds) else panic("the test's numbers fit"), list_size)
+fn minimal_of(vote: Vote, list_size: Size, member: Size? = none) -> Minimal {
+  find(Game(vote.weights, vote.thresholds) else panic("the test's numbers fit"), member, list_size)
+}
+
+fn start_of(coalitions: [Int], list_size: Size) -> Minimal {
+  Minimal {
+    count: coalitions.size,
+    smallest: coalitions.first_items(list_size).map(members => u32(members)),
+  }
 }
 
 fn expect_the_models(vote: Vote, list_size: Size) {
   expected = minimal_coalitions(vote.outcomes(), vote.weights.size)
-  found = minimal_of(vote, list_size)
-  expect found.count == expected.size
-  expect found.smallest.map(coalition => Int(coalition)) == expected.first_items(list_size)
+  expect minimal_of(vote, list_size) == start_of(expected, list_size)
+  for bloc in 0..vote.weights.size {
+    expect minimal_of(vote, list_size, member: bloc)
+      == start_of(those_with(expected, bloc), list_size)
+  }
 }
 
 test "they are the model's" (bloc_count: BlocCount, scale: Scale, seed: u64, list_size: u8) {
@@ -25,10 +34,13 @@ test "they are the model's when the search has many levels" (
   tail_size: TailSize,
 ) {
   vote = random_vote(10, scale, seed)
-  expected = minimal_coalitions(vote.outcomes(), 10).map(members => u32(members))
+  expected = minimal_coalitions(vote.outcomes(), 10)
   game = Game(vote.weights, vote.thresholds) else panic("the test's numbers fit")
-  expect search(game, list_size, tail_size)
-    == Minimal { count: expected.size, smallest: expected.first_items(list_size) }
+  expect search(game, none, list_size, tail_size) == start_of(expected, list_size)
+  for bloc in 0..10 {
+    expect search(game, bloc, list_size, tail_size)
+      == start_of(those_with(expected, bloc), list_size)
+  }
 }
 
 test "they are the model's when the tail is full" {
@@ -46,4 +58,16 @@ test "the empty coalition is the only one if nothing is needed, and there's none
     == Minimal { count: 1, smallest: [0] }
   expect minimal_of(Vote { weights, thresholds: Tallies(0, 9, 0) }, 5)
     == Minimal { count: 0, smallest: [] }
+}
+
+test "a bloc has no coalition that would win without it, even one that needs every partner" {
+  weights = [Tallies(2, 0, 0), Tallies(2, 0, 0), Tallies(1, 0, 0)]
+  expect minimal_of(Vote { weights, thresholds: Tallies(each(0, 2, 4), 0, 0) }, 5, member: 2)
+    == Minimal { count: 0, smallest: [] }
+}
+
+test "a bloc that's the whole senate has a coalition only if it wins and is needed" {
+  (seats, expected) = each((0, List<Int>()), (1, [1]), (2, List<Int>()))
+  vote = Vote { weights: [Tallies(1, 0, 0)], thresholds: Tallies(seats, 0, 0) }
+  expect minimal_of(vote, 5, member: 0) == start_of(expected, 5)
 }

@@ -48,6 +48,11 @@ pub fn minimal_coalitions(outcomes: [Bool], bloc_count: Size) -> List<Int> {
   found.sorted().map(entry => entry.2)
 }
 
+// Keeps the coalitions that the bloc is in.
+pub fn those_with(coalitions: [Int], bloc: Int) -> List<Int> {
+  coalitions.filter(members => (members >> bloc) & 1 == 1)
+}
+
 // Ten blocs are enough for four of them to walk.
 pub type BlocCount = Int where 0 <= it <= 10
 

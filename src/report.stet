@@ -28,7 +28,7 @@ pub fn rule_summary(rule: Rule, power: Power) -> Text {
 }
 
 pub fn minimal_heading(rule: ProofOnly<Rule>, found: Minimal) -> Text {
-  proved require found.count == count_minimal(rule.senate.weights, rule.thresholds)
+  proved require found.count == count_minimal(rule.senate.weights, rule.thresholds, none)
 
   listed = found.smallest.size
   note = if 0 < listed < found.count {

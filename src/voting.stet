@@ -85,6 +85,17 @@ pub spec fn wins_with_nobody_to_spare(
   }
 }
 
+// It's a minimal winning coalition, and has the member if one is asked for.
+pub spec fn is_minimal_with(
+  weights: [Tallies],
+  thresholds: Tallies,
+  member: Size?,
+  coalition: Int,
+) -> Bool {
+  wins_with_nobody_to_spare(weights, thresholds, coalition)
+    and if member is some(bloc) { is_member(coalition, bloc) } else { true }
+}
+
 pub spec fn count_winning(weights: [Tallies], thresholds: Tallies) -> Int {
   opaque
 
@@ -98,11 +109,11 @@ pub spec fn count_decisive(weights: [Tallies], thresholds: Tallies, bloc: Int) -
     .count(coalition => is_decisive(weights, thresholds, coalition, bloc))
 }
 
-pub spec fn count_minimal(weights: [Tallies], thresholds: Tallies) -> Int {
+pub spec fn count_minimal(weights: [Tallies], thresholds: Tallies, member: Size?) -> Int {
   opaque
 
   range_list(0, 1 << weights.size)
-    .count(coalition => wins_with_nobody_to_spare(weights, thresholds, coalition))
+    .count(coalition => is_minimal_with(weights, thresholds, member, coalition))
 }
 
 // The list's order: fewer members first, and then by the first bloc that only one of the two has.

@@ -1,7 +1,7 @@
 // Ties the search's words and tables to the plain sums in plan.stet.
 part of minimal
 
-import ../voting { exact, held, held_by_all }
+import ../voting { exact, held, held_by_all, wins_with_nobody_to_spare }
 import ./completions {
   a_choice_has_its_blocs_weights, choices_are_the_completions, choices_below, completions,
   completions_of_nobody_are_all, completions_split, is_minimal, minimal_means_all_are_needed,
@@ -623,7 +623,7 @@ proof fn searching_from_nobody_finds_all(plan: Plan, count: Int, list: Shortlist
 
   require is_searched(plan, 0, 0, count, list)
 
-  claim count == count_minimal(game.weights, game.thresholds)
+  claim count == count_minimal(game.weights, game.thresholds, none)
   claim every coalition in 0..1 << game.weights.size {
     if wins_with_nobody_to_spare(game.weights, game.thresholds, coalition) {
       list.covers(u32(coalition))
@@ -637,7 +637,7 @@ proof fn searching_from_nobody_finds_all(plan: Plan, count: Int, list: Shortlist
   all_the_blocs_are_everyone(plan.order)
   prove plan.order[0..] == plan.order
   unfold completions(game, plan.undecided(0), 0)
-  unfold count_minimal(game.weights, game.thresholds)
+  unfold count_minimal(game.weights, game.thresholds, none)
   completions_of_nobody_are_all(game, plan.undecided(0), 1 << game.weights.size)
 }
 
