@@ -1,15 +1,17 @@
-// decide [--list N] [FILE]
+// decide [--list N] [--with NAME] [FILE]
 //
 // Reads a senate from the named file or standard input, and reports each bloc's power.
 import cli
 import io
 import parallel
 import system
+import ./chosen { Chosen, Scope }
+import ./game { Game }
 import ./minimal { Minimal }
 import ./power { Power }
 import ./report
 import ./senate { Rule, all_start_from_the_first }
-import ./voting { count_minimal, wins_with_nobody_to_spare }
+import ./voting { wins_with_nobody_to_spare }
 
 // Reports how often each voting bloc is decisive. The input has up to 30 blocs, and one or more
 // rules. Later rules are compared with the first. Each line gives seats, regions and committees:
@@ -31,12 +33,16 @@ import ./voting { count_minimal, wins_with_nobody_to_spare }
 //
 // In a merge, put a name in quotes if the report's lists do, as in "Greens + Left" + Farmers.
 //
+// With --with, each list has only the minimal winning coalitions that one bloc is in. Write its
+// name as any rule's table does, in any case of letters. A merged bloc stands for its members.
+//
 data Options {
   file: cli.FileOrDash?,  // the senate, or standard input if it's left out
   list: Size = 10,        // list up to N minimal winning coalitions for each rule
+  bloc: cli.AnyText?,     // count and list only the ones that this bloc is in
 }
 
-Options is cli.Cli { file as "FILE", list as "-l --list N" }
+Options is cli.Cli { file as "FILE", list as "-l --list N", bloc as "--with NAME" }
 
 // Rules are worked on in batches, to keep every core busy without holding all of the report. A
 // batch has fewer rules if their lists are long.
@@ -45,22 +51,31 @@ const max_batch_listed = 1 << 16
 
 const lines_at_a_time = 64
 
-type Findings { power: Power, summary: Text, minimal: Minimal }
+type Findings { power: Power, summary: Text, scope: Scope, minimal: Minimal }
 
-fn examine(rule: Rule, list_size: Size) -> Findings {
+fn examine(rule: Rule, chosen: Chosen?, list_size: Size) -> Findings {
   claim result.power.is_exact(rule.senate.weights, rule.thresholds)
-  claim result.minimal.count == count_minimal(rule.senate.weights, rule.thresholds, none)
+  claim result.minimal.count == result.scope.count(rule)
   claim every coalition in result.minimal.smallest {
     wins_with_nobody_to_spare(rule.senate.weights, rule.thresholds, coalition)
   }
 
   game = rule.game()
+  scope = chosen?.scope_in(rule.senate) else Scope.all
   (found, measured) =
-    parallel.both_complete(() => minimal.find(game, none, list_size), () => power.measure(game))
-  Findings { summary: report.rule_summary(rule, measured), power: measured, minimal: found }
+    parallel.both_complete(() => find_minimal(game, scope, list_size), () => power.measure(game))
+  Findings { summary: report.rule_summary(rule, measured), power: measured, scope, minimal: found }
 }
 
-fn print_report(rules: [Rule], list_size: Size, add: fn([u8]) fails io.Error) {
+fn find_minimal(game: Game, scope: Scope, list_size: Size) -> Minimal {
+  match scope {
+    :all => minimal.find(game, none, list_size)
+    :with_bloc(bloc) => minimal.find(game, bloc, list_size)
+    :absent(_) => Minimal { count: 0, smallest: [] }
+  }
+}
+
+fn print_report(rules: [Rule], chosen: Chosen?, list_size: Size, add: fn([u8]) fails io.Error) {
   proved require all_start_from_the_first(rules)
 
   batch_size = (max_batch_listed / max(list_size, 1)).clamp(1, max_batch_rules)
@@ -69,11 +84,11 @@ fn print_report(rules: [Rule], list_size: Size, add: fn([u8]) fails io.Error) {
     invariant powers.size == min(first, rules.size) and report.are_for_the_rules(rules, powers)
 
     batch = rules[first..min(first + batch_size, rules.size)]
-    for at, findings in take parallel.map(batch, rule => examine(rule, list_size)) {
+    for at, findings in take parallel.map(batch, rule => examine(rule, chosen, list_size)) {
       invariant powers.size == first + at and report.are_for_the_rules(rules, powers)
 
       rule = batch[at]
-      heading = report.minimal_heading(proof_only(rule), findings.minimal)
+      heading = report.minimal_heading(rule, findings.scope, findings.minimal)
       if not powers.is_empty() { add("\n") }
       add("{findings.summary}\n{heading}")
       for coalitions in findings.minimal.smallest.chunks(lines_at_a_time) {
@@ -106,7 +121,15 @@ fn main() -> u8 {
     return report_error(1, "{place}{refusal.problem.message}")
   }
 
-  io.with_stdout(add => print_report(rules, options.list, add)) catch e {
+  var chosen: Chosen? = none
+  if options.bloc?.text() is some(name) {
+    chosen = Chosen(rules, name)
+    if chosen is none {
+      return report_error(2, "--with: no rule's table has a bloc named \"{name}\"")
+    }
+  }
+
+  io.with_stdout(add => print_report(rules, chosen, options.list, add)) catch e {
     return report_error(101, "the output is incomplete: {e}")
   }
 

@@ -303,6 +303,49 @@ test "a mistake in a share or a change says what's wrong on which line" with sce
   })
 }
 
+test "the owner's samples of --with give their whole reports" with scenarios {
+  (name, options) = each(
+    ("with_largest", "--with 'Capital League'"),
+    ("with_short_list", "--with west --list 2"),
+    ("with_merged", "--with 'river towns'"),
+    ("with_admitted", "--with 'greens + left'"),
+    ("with_no_list", "--with B --list 0"),
+  )
+
+  with_tool(() => {
+    expect run_command(options, input: golden_text("{name}.txt"))
+      == CommandResult { stdout: golden_text("{name}.report") }
+  })
+}
+
+test "--with refuses a name that no table has, unless the input has a mistake" with scenarios {
+  input = "bloc A: 3 0 0\nbloc B: 2 0 0\nbloc C: 2 0 0\nrule now: 4 0 0\n"
+  name = each("Nobody", "", `"A"`)
+  with_tool(() => {
+    expect run_command("--with '{name}'", input: input) == CommandResult {
+      exit_code: 2,
+      stderr: "decide: --with: no rule's table has a bloc named \"{name}\"\n",
+    }
+
+    expect run_command("--with '{name}'", input: "{input}rule next: 4 0 0\ndrop D\n")
+      == CommandResult {
+        exit_code: 1,
+        stderr: "decide: line 6: this names a bloc that has no `bloc` line\n",
+      }
+  })
+}
+
+test "--with takes a name that starts with a dash" with scenarios {
+  with_tool(() => {
+    expect run_command("--with -left", input: "bloc -Left: 1 0 0\nrule R: 1 0 0").stdout
+      .ends_with("coalitions with -Left: 1\n  -Left\n")
+  })
+}
+
+test "--help describes --with" with scenarios {
+  with_tool(() => { expect run_command("--help").stdout.contains("--with NAME") })
+}
+
 test "--help shows shares and each kind of change" with scenarios {
   sample = each("66.67% >1/2", "\nset ", "\nadmit ", "\ndrop ", "\nmerge ")
   with_tool(() => { expect run_command("--help").stdout.contains(sample) })

@@ -2,6 +2,7 @@
 part proofs/report
 
 import unicode
+import ./chosen { Scope }
 import ./coalitions { Coalition }
 import ./listing { as_listed, nobody }
 import ./minimal { Minimal }
@@ -11,9 +12,7 @@ import ./power { Power }
 import ./proofs/counting { never_decisive_means_powerless }
 import ./senate { Rule, all_start_from_the_first }
 import ./tallies { Tally }
-import ./voting {
-  changes_no_outcome, count_decisive, count_minimal, is_member, wins_with_nobody_to_spare,
-}
+import ./voting { changes_no_outcome, count_decisive, is_member, wins_with_nobody_to_spare }
 
 pub fn rule_summary(rule: Rule, power: Power) -> Text {
   proved require power.is_exact(rule.senate.weights, rule.thresholds)
@@ -27,8 +26,8 @@ pub fn rule_summary(rule: Rule, power: Power) -> Text {
     """
 }
 
-pub fn minimal_heading(rule: ProofOnly<Rule>, found: Minimal) -> Text {
-  proved require found.count == count_minimal(rule.senate.weights, rule.thresholds, none)
+pub fn minimal_heading(rule: Rule, scope: Scope, found: Minimal) -> Text {
+  proved require found.count == scope.count(rule)
 
   listed = found.smallest.size
   note = if 0 < listed < found.count {
@@ -37,7 +36,13 @@ pub fn minimal_heading(rule: ProofOnly<Rule>, found: Minimal) -> Text {
     ""
   }
 
-  "Minimal winning coalitions: {found.count.with_commas()}{note}\n"
+  count = "{found.count.with_commas()}{note}"
+  match scope {
+    :all => "Minimal winning coalitions: {count}\n"
+    :with_bloc(bloc) =>
+      "Minimal winning coalitions with {as_listed(rule.senate.names[bloc])}: {count}\n"
+    :absent(name) => "Minimal winning coalitions with {as_listed(name)}: absent\n"
+  }
 }
 
 // The members' names in the senate's order, from this bloc on, with a plus between each two.

@@ -1,0 +1,7 @@
+bloc Capital League: 42 1 4
+bloc Harbor Guilds: 27 2 2
+bloc Hill Farmers: 20 4 1
+bloc River Towns: 6 1 2
+bloc Outer Isles: 5 3 0
+rule current: 51 0 0
+rule reform: 51 6 5
