@@ -204,9 +204,10 @@ simd fn Search.count_from(edit self, at: Int, before: Partial) -> u32 {
   slot = problem.hash() & (@memos.size - 1)
   memo = @memos[slot]
   may_list = @may_list(at, partial)
-  if memo.word == problem.word and memo.watched == problem.watched and not may_list {
-    return memo.count
-  }
+  is_remembered = memo.word == problem.word and memo.watched == problem.watched
+
+  // A count of 0 leaves nothing to list. That matters most for a member whose list never fills.
+  if is_remembered and (not may_list or memo.count == 0) { return memo.count }
 
   count = if at == @tail_level {
     @count_in_tail(partial, may_list)
