@@ -95,6 +95,13 @@ def minimal_rows(rows, row_blocs):
         yield winners & ~has_spare
 
 
+def rows_with(rows, row_blocs, bit):
+    """Keeps the coalitions that have this bit."""
+    if bit < row_blocs:
+        return [row & columns_having(row_blocs)[bit] for row in rows]
+    return [row if i >> (bit - row_blocs) & 1 else 0 for i, row in enumerate(rows)]
+
+
 def in_order(rows, row_blocs, bloc_count):
     sizes = [k.bit_count() for k in range(2**row_blocs)]
     of_size = {size: as_row(other == size for other in sizes) for size in range(row_blocs + 1)}
@@ -125,24 +132,33 @@ def check(blocs, thresholds):
     winners = outcomes(blocs[:-row_blocs], blocs[-row_blocs:], thresholds)
     table = power_table(blocs, decisive_counts(winners, row_blocs))
     minimal = list(minimal_rows(winners, row_blocs))
-    winning_count, minimal_count = (sum(map(int.bit_count, rows)) for rows in (winners, minimal))
-    smallest = list(itertools.islice(in_order(minimal, row_blocs, len(blocs)), 3000))
+    winning_count = sum(map(int.bit_count, winners))
 
-    # The shorter the list, the more the search prunes, and the more it relies on remembered counts.
-    for listed in (0, 1, 10, 3000):
-        command = [os.environ["PROGRAM"], "--list", str(listed)]
-        run = subprocess.run(command, input=senate, capture_output=True, text=True)
-        assert (run.returncode, run.stderr) == (0, ""), f"{run.stderr}--list {listed}\n{senate}"
-        lines = run.stdout.splitlines()
-        heading, *coalitions = lines[5 + len(blocs):]
-        note = f" (the first {listed:,}, smallest first)" if 0 < listed < minimal_count else ""
-        assert [*lines[:2], heading] == [
-            f'Rule "R0" needs {in_words(thresholds)}.',
-            f"Winning coalitions: {winning_count:,} of {2 ** len(blocs):,}",
-            f"Minimal winning coalitions: {minimal_count:,}{note}",
-        ], f"--list {listed}\n{senate}"
-        assert [line.split() for line in lines[4:4 + len(blocs)]] == table, senate
-        assert coalitions == smallest[:listed], f"--list {listed}\n{senate}"
+    def check_lists(rows, options, with_whom):
+        count = sum(map(int.bit_count, rows))
+        smallest = list(itertools.islice(in_order(rows, row_blocs, len(blocs)), min(count, 3000)))
+
+        # The shorter the list, the more the search prunes, and relies on remembered counts.
+        for listed in (0, 1, 10, 3000):
+            command = [os.environ["PROGRAM"], "--list", str(listed), *options]
+            case = f"{' '.join(command[1:])}\n{senate}"
+            run = subprocess.run(command, input=senate, capture_output=True, text=True)
+            assert (run.returncode, run.stderr) == (0, ""), run.stderr + case
+            lines = run.stdout.splitlines()
+            heading, *coalitions = lines[5 + len(blocs):]
+            note = f" (the first {listed:,}, smallest first)" if 0 < listed < count else ""
+            assert [*lines[:2], heading] == [
+                f'Rule "R0" needs {in_words(thresholds)}.',
+                f"Winning coalitions: {winning_count:,} of {2 ** len(blocs):,}",
+                f"Minimal winning coalitions{with_whom}: {count:,}{note}",
+            ], case
+            assert [line.split() for line in lines[4:4 + len(blocs)]] == table, case
+            assert coalitions == smallest[:listed], case
+
+    check_lists(minimal, [], "")
+    for bloc in {blocs.index(min(blocs)), blocs.index(max(blocs)), len(blocs) // 2}:
+        rows = rows_with(minimal, row_blocs, len(blocs) - 1 - bloc)
+        check_lists(rows, ["--with", str(bloc)], f" with {bloc}")
 
 
 def random_blocs(rng, bloc_count, scale):

@@ -3,8 +3,8 @@
 
 A model makes each rule's changes by editing a list, and works out its shares in exact fractions.
 The rule's part of the report has to be that of its senate written out as a file of its own, which
-every_coalition.py checks. The comparisons are worked out from the counts in those reports. To try
-other files by hand, pass a seed.
+every_coalition.py checks. The comparisons are worked out from the counts in those reports. Then a
+bloc from each table is followed by --with. To try other files by hand, pass a seed.
 """
 import math
 import os
@@ -18,6 +18,7 @@ from fractions import Fraction
 from every_coalition import SCALES, percent, random_blocs
 
 NAMES = ["B%d", "Ré %d", "Act %d: 2", "%d+", "Left + %d", '"%d"', 'The "%d', "drop %d", "#%d"]
+LIST = re.compile("^Minimal winning coalitions.*\n(  .*\n)*", re.MULTILINE)
 
 
 @dataclass
@@ -27,8 +28,8 @@ class Row:
     members: list  # The positions of its `bloc` lines.
 
 
-def run(lines):
-    command = [os.environ["PROGRAM"], "--list", "5"]
+def run(lines, *options):
+    command = [os.environ["PROGRAM"], "--list", "5", *options]
     return subprocess.run(command, input="\n".join(lines), capture_output=True, encoding="utf-8")
 
 
@@ -89,10 +90,14 @@ def cells(line):
     return re.split("  +", line)
 
 
+def run_alone(name, blocs, thresholds, *options):
+    lines = [entry("bloc", row.name, row.weight) for row in blocs]
+    return run([*lines, entry("rule", name, thresholds)], *options).stdout
+
+
 def report_alone(name, blocs, thresholds, notes):
     """Returns the report with the notes in its heading, and each bloc's share of the power."""
-    lines = [entry("bloc", row.name, row.weight) for row in blocs]
-    heading, *rest = run([*lines, entry("rule", name, thresholds)]).stdout.split("\n")
+    heading, *rest = run_alone(name, blocs, thresholds).split("\n")
     left = iter(notes)
     heading = re.sub("(seat|region|committee)s?", lambda noun: noun[0] + next(left), heading)
     counts = [int(cells(line)[4].replace(",", "")) for line in rest[3:3 + len(blocs)]]
@@ -112,11 +117,30 @@ def comparison_row(name, before, after):
     return [name, shown(before), shown(after), shift]
 
 
+def check_with(lines, plain_report, rules, chosen):
+    """The report has to be the plain one, with each list that of the rule's senate alone."""
+    def stands_for_it(row):
+        has_a_bloc_line = len(chosen.members) == 1
+        return chosen.members[0] in row.members if has_a_bloc_line else row.name == chosen.name
+
+    lists = []
+    for blocs, thresholds in rules:
+        if row := next(filter(stands_for_it, blocs), None):
+            lists.append(LIST.search(run_alone("R", blocs, thresholds, "--with", row.name))[0])
+            assert lists[-1].startswith(f"Minimal winning coalitions with {listed(row.name)}: ")
+        else:
+            lists.append(f"Minimal winning coalitions with {listed(chosen.name)}: absent\n")
+
+    result = run(lines, "--with", chosen.name.swapcase())
+    expected = LIST.sub(lambda _: lists.pop(0), plain_report)
+    assert (result.returncode, result.stdout) == (0, expected), "\n".join([chosen.name, *lines])
+
+
 def check(rng, bloc_count, scale):
     """Returns whether the file was one to accept."""
     weights = random_blocs(rng, bloc_count, scale)
     start = [Row(rng.choice(NAMES) % i, weight, [i]) for i, weight in enumerate(weights)]
-    lines, reports, comparisons, refused = [], [], [], None
+    lines, rules, reports, comparisons, refused = [], [], [], [], None
     for number in range(4):
         changes, rows = random_changes(rng, start, scale) if number else ([], start)
         blocs = [row for row in rows if row.weight]
@@ -130,6 +154,7 @@ def check(rng, bloc_count, scale):
             break
 
         report, after = report_alone(f"R{number}", blocs, thresholds, notes)
+        rules.append((blocs, thresholds))
         reports.append(report)
         if number == 0:
             first = list(after.values())
@@ -157,6 +182,11 @@ def check(rng, bloc_count, scale):
     for number, (text, rows) in enumerate(zip(printed, comparisons, strict=True), start=1):
         assert text.startswith(f'from "R0" to "R{number}":\n'), senate
         assert [cells(line) for line in text.splitlines()[3:]] == rows, f"R{number}\n{senate}"
+
+    # A generator of its own keeps the files the same, whichever blocs are followed.
+    picker = random.Random(senate)
+    for blocs, _ in rules:
+        check_with(lines, result.stdout, rules, picker.choice(blocs))
     return True
 
 
