@@ -18,7 +18,7 @@ import ./levels { Level, Levels, all_outweigh, so_many_hold_no_more }
 import ./proofs/completions { are_all_needed, one_more_is_needed }
 import ./proofs/members { nobody_holds_nothing }
 import ./proofs/plan { Plan, nobody_needs_no_watching, plan_for }
-import ./proofs/subsets { is_within, one_is_added, order_changes_no_set }
+import ./proofs/subsets { are_different_blocs, is_within, one_is_added, order_changes_no_set }
 import ./shortlist { Shortlist, is_accounted_for, is_in_order }
 import ./tail {
   Subsets, Tail, has_subset, max_tail_blocs, needs_the_first, subset_count, subsets_below,
@@ -130,26 +130,36 @@ fn search(game: Game, member: Size?, list_size: Size, tail_size: Size) -> Minima
   proof {
     nobody_holds_nothing(game.counted)
     nobody_needs_no_watching(state.plan)
-    word_is_true(state.plan, 0)
   }
 
   (at, start) = if member is none { (0, nobody) } else { (1, nobody.joined_by(state.levels[0], 0)) }
+  proof if member is not none {
+    joining_is_sound(state.plan, 0, nobody, state.levels[0], start)
+  }
+
+  proof word_is_true(state.plan, start.members)
   count = if is_winning(start.word, game.guards) {
     state.count_winner(proof_only(at), start)
   } else if at < game.bloc_count() {
     state.count_from(at, start)
   } else {
-    proof an_empty_senate_has_no_completions(state.plan, nobody, state.shortlist)
+    proof a_loser_with_nobody_left_has_no_completions(state.plan, start, state.shortlist)
     0
   }
 
-  proof searching_from_nobody_finds_all(state.plan, count, state.shortlist)
+  proof if member is some(bloc) {
+    searching_from_a_bloc_finds_all_of_its(state.plan, bloc, count, state.shortlist)
+  } else {
+    searching_from_nobody_finds_all(state.plan, count, state.shortlist)
+  }
+
   Minimal { count, smallest: state.shortlist.into_list() }
 }
 
 fn Search.new(game: Game, member: Size?, list_size: Size, tail_size: Size) -> Search {
   require 1 <= tail_size <= max_tail_blocs
   claim result.plan.game == game and result.shortlist.limit == list_size
+  claim if member is some(bloc) { result.plan.order.size > 0 and result.plan.order[0] == bloc }
 
   order = deciding_order(game, member)
 
@@ -172,10 +182,13 @@ fn Search.new(game: Game, member: Size?, list_size: Size, tail_size: Size) -> Se
 
 // The member comes first if there is one, and then the others from the largest down.
 fn deciding_order(game: Game, member: Size?) -> List<Bloc> {
+  claim result.size == game.weights.size and are_different_blocs(result, result.size)
+  claim if member is some(bloc) { result.size > 0 and result[0] == bloc }
+
   var order = game.largest_first()
   proof order_changes_no_set(order, range_list(0, game.weights.size), game.weights.size)
   if member is some(bloc) {
-    _ = order.remove(order.find(bloc) else panic("the member is one of the game's blocs"))
+    _ = order.remove(order.find(Bloc(bloc)) else panic("the member is one of the game's blocs"))
     order.insert(0, bloc)
   }
 
@@ -207,7 +220,13 @@ simd fn Search.count_from(edit self, at: Int, before: Partial) -> u32 {
   is_remembered = memo.word == problem.word and memo.watched == problem.watched
 
   // A count of 0 leaves nothing to list. That matters most for a member whose list never fills.
-  if is_remembered and (not may_list or memo.count == 0) { return memo.count }
+  if is_remembered and (not may_list or memo.count == 0) {
+    proof if may_list {
+      no_completions_leave_nothing_to_offer(@plan, at, partial.members, @shortlist)
+    }
+
+    return memo.count
+  }
 
   count = if at == @tail_level {
     @count_in_tail(partial, may_list)

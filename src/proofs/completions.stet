@@ -1,7 +1,9 @@
 // Counting the minimal winning coalitions that some members can be completed to.
 import ../game { Game, zeroing_changes_no_outcome }
 import ../tallies { Tallies }
-import ../voting { Held, exact, held, is_member, wins, wins_with_nobody_to_spare }
+import ../voting {
+  Held, count_minimal, exact, held, is_member, is_minimal_with, wins, wins_with_nobody_to_spare,
+}
 import ./members { first_bloc_is_the_lowest_bit, leaving_subtracts, nobody_holds_nothing }
 import ./subsets {
   a_choice_is_a_subset, a_set_has_no_other_bits, are_different_blocs, chosen_from,
@@ -121,13 +123,58 @@ pub proof fn completions_of_nobody_are_all(game: Game, everyone: u32, end: Int) 
   require everyone == (1 << game.weights.size) - 1, 0 <= end <= 1 << game.weights.size
   decreases end
   claim completions_below(game, everyone, 0, end) == range_list(0, end)
-    .count(coalition => wins_with_nobody_to_spare(game.weights, game.thresholds, coalition))
+    .count(coalition => is_minimal_with(game.weights, game.thresholds, none, coalition))
 
   if end > 0 {
     completions_of_nobody_are_all(game, everyone, end - 1)
     small_numbers_are_subsets(u32(end - 1), everyone, game.weights.size)
     unfold is_minimal(game, u32(end - 1))
   }
+}
+
+pub proof fn completions_of_a_bloc_are_all_of_its(game: Game, others: u32, bloc: Size) {
+  require bloc < game.weights.size, not is_member(others, bloc)
+  require others | only(bloc) == (1 << game.weights.size) - 1
+  claim completions(game, others, only(bloc)) == count_minimal(game.weights, game.thresholds, bloc)
+
+  end = 1 << game.weights.size
+  unfold completions(game, others, only(bloc))
+  unfold count_minimal(game.weights, game.thresholds, bloc)
+  outsider_joins(others, others, bloc)
+  completions_below_have_the_bloc(game, others, bloc, end)
+  no_subset_is_above_its_set(game, others, only(bloc), end - (1 << bloc), end)
+}
+
+proof fn completions_below_have_the_bloc(game: Game, others: u32, bloc: Size, end: Int) {
+  require bloc < game.weights.size, not is_member(others, bloc)
+  require others | only(bloc) == (1 << game.weights.size) - 1, 0 <= end <= 1 << game.weights.size
+  decreases end
+  claim completions_below(game, others, only(bloc), end - only(bloc)) == range_list(0, end)
+    .count(coalition => is_minimal_with(game.weights, game.thresholds, bloc, coalition))
+
+  if end > 0 {
+    completions_below_have_the_bloc(game, others, bloc, end - 1)
+    small_numbers_are_subsets(u32(end - 1), others | only(bloc), game.weights.size)
+    a_member_is_added_to_its_partners(u32(end - 1), others, bloc)
+    unfold is_minimal(game, u32(end - 1))
+  }
+}
+
+pub proof fn a_member_is_added_to_its_partners(coalition: u32, others: u32, bloc: Int) {
+  require 0 <= bloc < 30, not is_member(others, bloc), is_within(coalition, others | only(bloc))
+  claim if coalition >= only(bloc) and is_within(coalition - only(bloc), others) {
+    is_member(coalition, bloc) and only(bloc) | (coalition - only(bloc)) == coalition
+  } else {
+    not is_member(coalition, bloc)
+  } by bits
+}
+
+pub proof fn a_completion_is_counted(game: Game, free: u32, members: u32, added: u32, end: Int) {
+  require is_within(added, free), is_minimal(game, members | added), 0 <= end <= 1 << 30
+  decreases end
+  claim completions_below(game, free, members, end) >= Int(added < end)
+
+  if end > 0 { a_completion_is_counted(game, free, members, added, end - 1) }
 }
 
 pub proof fn small_numbers_are_subsets(coalition: u32, everyone: u32, bloc_count: Int) {

@@ -1,9 +1,10 @@
 // Ties the search's words and tables to the plain sums in plan.stet.
 part of minimal
 
-import ../voting { exact, held, held_by_all, wins_with_nobody_to_spare }
+import ../voting { exact, held, held_by_all }
 import ./completions {
-  a_choice_has_its_blocs_weights, choices_are_the_completions, choices_below, completions,
+  a_choice_has_its_blocs_weights, a_completion_is_counted, a_member_is_added_to_its_partners,
+  choices_are_the_completions, choices_below, completions, completions_of_a_bloc_are_all_of_its,
   completions_of_nobody_are_all, completions_split, is_minimal, minimal_means_all_are_needed,
   nothing_can_be_added, small_numbers_are_subsets,
 }
@@ -18,8 +19,8 @@ import ./plan {
 }
 import ./subsets {
   a_choice_is_a_subset, a_set_has_no_other_bits, a_subset_has_the_bloc_or_not,
-  all_the_blocs_are_everyone, chosen_from, every_subset_is_a_choice, one_more_member,
-  one_more_undecided, only, positions_in, some_are_removed, union_has_both,
+  all_the_blocs_are_everyone, chosen_from, every_subset_is_a_choice, first_is_not_among_the_rest,
+  one_more_member, one_more_undecided, only, positions_in, some_are_removed, union_has_both,
 }
 
 // Its fields are what their comments say, with the blocs from this level on still undecided.
@@ -618,14 +619,51 @@ proof fn subsets_are_the_choices(
   }
 }
 
+proof fn no_completions_leave_nothing_to_offer(
+  plan: Plan,
+  at: Int,
+  members: Coalition,
+  list: Shortlist,
+) {
+  spec free = plan.undecided(at)
+
+  require 0 <= at <= plan.order.size, completions(plan.game, free, members) == 0
+
+  claim are_offered(plan, at, members, list)
+
+  unfold completions(plan.game, free, members)
+  a_set_has_no_other_bits(plan.order[at..], plan.order.size)
+  prove every added: Coalition {
+    if is_within(added, free) { not is_minimal(plan.game, members | added) }
+  } by {
+    prove added <= free by bits
+    if is_minimal(plan.game, members | added) {
+      a_completion_is_counted(plan.game, free, members, added, 1 << plan.order.size)
+    }
+  }
+}
+
+// The count is exact, and each coalition in it that could be listed was offered.
+spec fn are_all_found(game: Game, member: Size?, count: Int, list: Shortlist) -> Bool {
+  count == count_minimal(game.weights, game.thresholds, member)
+    and every coalition in 0..1 << game.weights.size {
+      if is_minimal_with(game.weights, game.thresholds, member, coalition) {
+        list.covers(u32(coalition))
+      }
+    }
+}
+
 proof fn searching_from_nobody_finds_all(plan: Plan, count: Int, list: Shortlist) {
   spec game = plan.game
 
   require is_searched(plan, 0, 0, count, list)
 
-  claim count == count_minimal(game.weights, game.thresholds, none)
-  claim every coalition in 0..1 << game.weights.size {
-    if wins_with_nobody_to_spare(game.weights, game.thresholds, coalition) {
+  claim are_all_found(game, none, count, list)
+
+  all_the_blocs_are_everyone(plan.order)
+  prove plan.order[0..] == plan.order
+  prove every coalition in 0..1 << game.weights.size {
+    if is_minimal_with(game.weights, game.thresholds, none, coalition) {
       list.covers(u32(coalition))
     }
   } by {
@@ -634,19 +672,45 @@ proof fn searching_from_nobody_finds_all(plan: Plan, count: Int, list: Shortlist
     unfold is_minimal(game, u32(coalition))
   }
 
-  all_the_blocs_are_everyone(plan.order)
-  prove plan.order[0..] == plan.order
   unfold completions(game, plan.undecided(0), 0)
   unfold count_minimal(game.weights, game.thresholds, none)
   completions_of_nobody_are_all(game, plan.undecided(0), 1 << game.weights.size)
 }
 
-proof fn an_empty_senate_has_no_completions(plan: Plan, nobody: Partial, list: Shortlist) {
-  require plan.order.size == 0, nobody.members == 0, nobody.loses(plan)
-  claim is_searched(plan, 0, 0, 0, list)
+proof fn searching_from_a_bloc_finds_all_of_its(
+  plan: Plan,
+  bloc: Size,
+  count: Int,
+  list: Shortlist,
+) {
+  spec game = plan.game
 
-  prove plan.undecided(0) == 0
+  require plan.order.size > 0, plan.order[0] == bloc, is_searched(plan, 1, only(bloc), count, list)
 
-  minimal_means_all_are_needed(plan.game, 0)
-  nothing_can_be_added(plan.game, 0, 0)
+  claim are_all_found(game, bloc, count, list)
+
+  others = plan.undecided(1)
+  all_the_blocs_are_everyone(plan.order)
+  first_is_not_among_the_rest(plan.order, plan.order.size)
+  completions_of_a_bloc_are_all_of_its(game, others, bloc)
+  prove every coalition in 0..1 << game.weights.size {
+    if is_minimal_with(game.weights, game.thresholds, bloc, coalition) {
+      list.covers(u32(coalition))
+    }
+  } by {
+    small_numbers_are_subsets(u32(coalition), others | only(bloc), game.weights.size)
+    a_member_is_added_to_its_partners(u32(coalition), others, bloc)
+    unfold are_offered(plan, 1, only(bloc), list)
+    unfold is_minimal(game, u32(coalition))
+  }
+}
+
+proof fn a_loser_with_nobody_left_has_no_completions(plan: Plan, loser: Partial, list: Shortlist) {
+  require loser.loses(plan)
+  claim is_searched(plan, plan.order.size, loser.members, 0, list)
+
+  prove plan.undecided(plan.order.size) == 0
+
+  minimal_means_all_are_needed(plan.game, loser.members)
+  nothing_can_be_added(plan.game, 0, loser.members)
 }
