@@ -11,7 +11,7 @@ import ./minimal { Minimal }
 import ./power { Power }
 import ./report
 import ./senate { Rule, all_start_from_the_first }
-import ./voting { wins_with_nobody_to_spare }
+import ./voting { is_member, wins_with_nobody_to_spare }
 
 // Reports how often each voting bloc is decisive. The input has up to 30 blocs, and one or more
 // rules. Later rules are compared with the first. Each line gives seats, regions and committees:
@@ -56,8 +56,10 @@ type Findings { power: Power, summary: Text, scope: Scope, minimal: Minimal }
 fn examine(rule: Rule, chosen: Chosen?, list_size: Size) -> Findings {
   claim result.power.is_exact(rule.senate.weights, rule.thresholds)
   claim result.minimal.count == result.scope.count(rule)
+  claim result.minimal.smallest.size == min(result.minimal.count, list_size)
   claim every coalition in result.minimal.smallest {
     wins_with_nobody_to_spare(rule.senate.weights, rule.thresholds, coalition)
+      and if result.scope is :with_bloc(bloc) { is_member(coalition, bloc) } else { true }
   }
 
   game = rule.game()

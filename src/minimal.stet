@@ -19,7 +19,7 @@ import ./proofs/completions { are_all_needed, one_more_is_needed }
 import ./proofs/members { nobody_holds_nothing }
 import ./proofs/plan { Plan, nobody_needs_no_watching, plan_for }
 import ./proofs/subsets { are_different_blocs, is_within, one_is_added, order_changes_no_set }
-import ./shortlist { Shortlist, is_accounted_for, is_in_order }
+import ./shortlist { Shortlist, full_lists_start_alike, is_accounted_for, is_in_order }
 import ./tail {
   Subsets, Tail, has_subset, max_tail_blocs, needs_the_first, subset_count, subsets_below,
 }
@@ -74,6 +74,19 @@ pub fn find(game: Game, member: Size?, list_size: Size) -> Minimal {
   }
 
   found
+}
+
+// The length that's asked for changes neither the count nor the lines that both lists have.
+pub proof fn a_shorter_list_is_the_start(game: Game, member: Size?, short: Size, long: Size) {
+  require short <= long, if member is some(bloc) { bloc < game.weights.size } else { true }
+
+  claim if find(game, member, short) returns shorter and find(game, member, long) returns longer {
+    shorter.count == longer.count and shorter.smallest == longer.smallest.first_items(short)
+  }
+
+  if find(game, member, short) returns shorter and find(game, member, long) returns longer {
+    full_lists_start_alike(shorter.smallest, short, longer.smallest, long, shorter.smallest.size)
+  }
 }
 
 // The blocs that have joined so far.

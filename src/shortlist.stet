@@ -155,3 +155,42 @@ pub proof fn more_or_later_members_rank_later(a: Coalition, b: Coalition) {
     rank_of(a) <= rank_of(b)
   }
 }
+
+pub proof fn full_lists_start_alike(
+  a: [Coalition],
+  a_limit: Int,
+  b: [Coalition],
+  b_limit: Int,
+  end: Int,
+) {
+  require 0 <= end <= min(a.size, b.size)
+  require every j, later in a {
+    every i in 0..j { is_listed_before(a[i], later) and a[i] != later }
+  }
+
+  require every j, later in b {
+    every i in 0..j { is_listed_before(b[i], later) and b[i] != later }
+  }
+
+  require every coalition in a { is_accounted_for(coalition, b, b_limit) }
+  require every coalition in b { is_accounted_for(coalition, a, a_limit) }
+  decreases end
+  claim every at in 0..end { a[at] == b[at] }
+
+  if end > 0 {
+    last = end - 1
+    full_lists_start_alike(a, a_limit, b, b_limit, last)
+    only_one_comes_first(a[last], b[last])
+    prove a[last] == b[last] or is_listed_before(a[last], b[last])
+    prove a[last] == b[last] or is_listed_before(b[last], a[last])
+  }
+}
+
+proof fn only_one_comes_first(a: Coalition, b: Coalition) {
+  claim a == b or not (is_listed_before(a, b) and is_listed_before(b, a))
+
+  unfold is_listed_before(a, b)
+  unfold is_listed_before(b, a)
+  prove a == b
+    or is_member(a, (a ^ b).trailing_zeros()) != is_member(b, (b ^ a).trailing_zeros()) by bits
+}
