@@ -156,6 +156,7 @@ pub proof fn more_or_later_members_rank_later(a: Coalition, b: Coalition) {
   }
 }
 
+// Two lists in order agree as far as both go, if each accounts for all that the other has.
 pub proof fn full_lists_start_alike(
   a: [Coalition],
   a_limit: Int,
@@ -177,20 +178,5 @@ pub proof fn full_lists_start_alike(
   decreases end
   claim every at in 0..end { a[at] == b[at] }
 
-  if end > 0 {
-    last = end - 1
-    full_lists_start_alike(a, a_limit, b, b_limit, last)
-    only_one_comes_first(a[last], b[last])
-    prove a[last] == b[last] or is_listed_before(a[last], b[last])
-    prove a[last] == b[last] or is_listed_before(b[last], a[last])
-  }
-}
-
-proof fn only_one_comes_first(a: Coalition, b: Coalition) {
-  claim a == b or not (is_listed_before(a, b) and is_listed_before(b, a))
-
-  unfold is_listed_before(a, b)
-  unfold is_listed_before(b, a)
-  prove a == b
-    or is_member(a, (a ^ b).trailing_zeros()) != is_member(b, (b ^ a).trailing_zeros()) by bits
+  if end > 0 { full_lists_start_alike(a, a_limit, b, b_limit, end - 1) }
 }

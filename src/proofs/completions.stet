@@ -138,9 +138,6 @@ pub proof fn completions_of_a_bloc_are_all_of_its(game: Game, others: u32, bloc:
   claim completions(game, others, only(bloc)) == count_minimal(game.weights, game.thresholds, bloc)
 
   end = 1 << game.weights.size
-  unfold completions(game, others, only(bloc))
-  unfold count_minimal(game.weights, game.thresholds, bloc)
-  outsider_joins(others, others, bloc)
   completions_below_have_the_bloc(game, others, bloc, end)
   no_subset_is_above_its_set(game, others, only(bloc), end - (1 << bloc), end)
 }
@@ -154,9 +151,7 @@ proof fn completions_below_have_the_bloc(game: Game, others: u32, bloc: Size, en
 
   if end > 0 {
     completions_below_have_the_bloc(game, others, bloc, end - 1)
-    small_numbers_are_subsets(u32(end - 1), others | only(bloc), game.weights.size)
     a_member_is_added_to_its_partners(u32(end - 1), others, bloc)
-    unfold is_minimal(game, u32(end - 1))
   }
 }
 

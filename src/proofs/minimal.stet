@@ -637,6 +637,8 @@ proof fn no_completions_leave_nothing_to_offer(
     if is_within(added, free) { not is_minimal(plan.game, members | added) }
   } by {
     prove added <= free by bits
+
+    // A completion would have made the count at least 1.
     if is_minimal(plan.game, members | added) {
       a_completion_is_counted(plan.game, free, members, added, 1 << plan.order.size)
     }
@@ -699,6 +701,8 @@ proof fn searching_from_a_bloc_finds_all_of_its(
     }
   } by {
     small_numbers_are_subsets(u32(coalition), others | only(bloc), game.weights.size)
+
+    // The search added the coalition's other members to the bloc.
     a_member_is_added_to_its_partners(u32(coalition), others, bloc)
     unfold are_offered(plan, 1, only(bloc), list)
     unfold is_minimal(game, u32(coalition))
