@@ -55,6 +55,7 @@ type Findings { power: Power, summary: Text, scope: Scope, minimal: Minimal }
 
 fn examine(rule: Rule, chosen: Chosen?, list_size: Size) -> Findings {
   claim result.power.is_exact(rule.senate.weights, rule.thresholds)
+  claim (result.scope is :all) == (chosen is none)
   claim result.minimal.count == result.scope.count(rule)
   claim result.minimal.smallest.size == min(result.minimal.count, list_size)
   claim every coalition in result.minimal.smallest {
