@@ -7,6 +7,7 @@ shift it. It tries every coalition, so its counts are exact.
     tmp/decide examples/senate.txt
     tmp/decide --list 2 < examples/senate.txt
     tmp/decide examples/proposal.txt
+    tmp/decide --with "river towns" examples/senate.txt
 
 ## The input
 Each line gives whole numbers of seats, regions and committees: what a bloc holds, or what a rule
@@ -103,12 +104,28 @@ counts as 0 in the shift. A merged bloc's Before is the exact sum of its members
 The exit code is 1 for a mistake in the input, 2 for a wrong option or a file that can't be read,
 101 if the report couldn't be written, and 141 if its reader went away, as with `| head`.
 
+### One bloc's coalitions
+With `--with NAME`, each rule's list counts and shows only the minimal winning coalitions that the
+bloc is in. The tables and comparisons stay the same.
+
+    Minimal winning coalitions with River Towns: 2
+      Capital League + Hill Farmers + River Towns
+      Harbor Guilds + Hill Farmers + River Towns
+
+- NAME is a bloc in any rule's table, written as it is there, in any case of letters. If no table
+  has it, the exit code is 2, unless the input has a mistake too.
+- The bloc can't be spare either, so a powerless one has a count of 0.
+- Under a rule that merges the bloc, the merged bloc stands for it, and the heading has that name.
+- Under a rule whose senate lacks it, the heading ends `with River Towns: absent`, spelled as in the
+  first table that has it.
+
 ## Speed
 Power is measured by visiting every coalition. Each core runs 64 Gray code walks side by side in
 vector lanes (src/walk.stet), and a step costs each lane one addition and one mask. For 32 steps at
 a time only five small blocs change, so their guarded fields usually fit in a word of 8 or 16 bits
 (src/narrow.stet). That word is set up again from the full one (src/layout.stet) whenever a larger
 bloc changes. The minimal coalitions come from a separate search (src/minimal.stet).
+With `--with`, that search starts from the bloc, so a run takes about as long as without.
 
 These times are for four cores with AVX-512. With only AVX2, they're about three times as long. A
 senate of 30 blocs has 1,073,741,824 coalitions.
@@ -137,7 +154,8 @@ Proved, for every senate and rule:
   (`Rule`).
 - **Counts.** The number of winning coalitions, and each bloc's decisive count, are what trying
   every coalition by plain sums would give. Blocs with identical weights get identical counts
-  (`power.measure`). That covers the walk, the counter and the division among cores.
+  (`power.measure`). That covers the walk, the counter and the division among cores. They're the same
+  exact counts with `--with` (`examine`).
 - **Powerless.** A bloc's row has its own name and its exact count under that table's rule. Its
   Power is `powerless`, and its How often is 0.00%, exactly if it changes no outcome (`power_row`).
   That word is right in a comparison's Before and After too, where a merged bloc was powerless
@@ -148,16 +166,19 @@ Proved, for every senate and rule:
   is the exact sum of its blocs' power (`comparison_row`).
 - **Minimal coalitions.** Their count is exact, and one is left off the list only if the list is
   full of earlier ones (`minimal.find`). That covers the search's pruning and its remembered counts.
-  Each line names just its coalition's members, in the senate's order (`coalition_lines`),
-  and a name that has a plus is in quotes (`as_listed`).
+  The same holds for those that have a given bloc. Each line names just its coalition's members, in
+  the senate's order (`coalition_lines`), and a name that has a plus is in quotes (`as_listed`).
 - **Rounding.** A fraction is rounded half up to a hundredth of a point. Only nothing is shown as
   0.00%, and only everything as 100.00%. The shift between two fractions is `none` exactly if
   they're equal, and `up` exactly if the second is larger (src/percent.stet).
 - **The Gray code** changes one bit at each step, and never repeats a code.
 
 Checked on every run, by checks that are proved to mean this. The program would stop if one failed.
-- Each listed coalition has only the senate's blocs, wins, and loses when any one member leaves.
-- A list is in order, repeats nothing, and is as long as was asked for unless it has them all.
+- Each listed coalition has only the senate's blocs, wins, and loses when any one member leaves. With
+  `--with`, it has the bloc.
+- A list is in order, repeats nothing, and is as long as was asked for unless it has them all. Given
+  those checks, it's proved that a shorter list is the start of a longer one, and has the same count
+  (`a_shorter_list_is_the_start`).
 
 Only tested:
 - **That a run finishes.** The proofs are about the answers that are given. They don't rule out a
@@ -166,12 +187,16 @@ Only tested:
   and shares.
 - **Making a rule's changes.** The proofs take a rule's senate as given, along with what each bloc
   became in it. That those are what its lines ask for is tested.
+- **Following the bloc that `--with` names.** The proofs take as given which bloc stands for it
+  under a rule, or that it's absent. That the option leaves the printed tables and comparisons alone
+  is tested too.
 - **The rest of the report.** The proofs end at a table's cells and a list's lines. They don't cover
   the headings, the columns that repeat the weights, the order of a comparison's rows, which
   fraction each shift or percentage other than Before is of, how its digits are written, or how the
   pieces are laid out and printed. That a list's line can be read in only one way is tested on drawn
   names.
-- **Speed.** A test asks for 50 million coalitions a second on 30 blocs.
+- **Speed.** A test asks for 50 million coalitions a second on 30 blocs. Another asks that `--with`
+  takes at most twice the CPU time, for the largest, smallest and powerless blocs of a few senates.
 
 The tests compare the program with a slow model on small senates. They compare the built program
 with a second model, which works out every coalition, on random senates of up to 30 blocs and on
@@ -182,3 +207,6 @@ binomials, and with the report that its first version printed for examples/thirt
 On random files with shares and changes, for up to 30 blocs, each rule's part of the report has to
 be that of its senate written out as a file of its own. A third model makes the changes, and works
 out the thresholds and the comparisons in exact fractions (test/proposals.py).
+
+All three models check `--with` too. The third follows blocs through the changes, and asks for a
+report that differs from the plain one only in its lists.
