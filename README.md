@@ -143,37 +143,34 @@ The claims are stated in the plain sums and counts of src/voting.stet, which def
 decisive and being minimal. Their lemmas are in src/proofs/.
 
 Proved, for every senate and rule:
-- **Winning.** In every word that the walk uses, whether narrow or complemented, the mask passes
-  exactly when the coalition reaches all three thresholds (`Course.new`). Capping a shortfall, or
-  leaving out a tally that the rule doesn't ask for, changes no outcome. The same holds for the full
-  word, whose shortfalls are exact too (`words_decide_every_coalition`).
-- **Fitting.** Packing refuses the numbers exactly if no layout of the word has room for their
-  totals and thresholds, and it never crashes (`Game.new`).
+- **Winning.** A coalition wins exactly when it reaches all three thresholds. Packing the tallies
+  into a word never changes an outcome (`Course.new`, `words_decide_every_coalition`).
+- **Fitting.** Packing refuses the numbers exactly if the totals and thresholds need more than 61
+  bits, and it never crashes (`Game.new`).
 - **Shares.** A threshold from a share is the least number that reaches it, or exceeds it with `>`,
   at any total that fits (`Share.threshold`). That total is the one in the rule's own senate
   (`Rule`).
 - **Counts.** The number of winning coalitions, and each bloc's decisive count, are what trying
   every coalition by plain sums would give. Blocs with identical weights get identical counts
-  (`power.measure`). That covers the walk, the counter and the division among cores. They're the same
-  exact counts with `--with` (`examine`).
-- **Powerless.** A bloc's row has its own name and its exact count under that table's rule. Its
-  Power is `powerless`, and its How often is 0.00%, exactly if it changes no outcome (`power_row`).
-  That word is right in a comparison's Before and After too, where a merged bloc was powerless
-  exactly if all its members were. A bloc that gains power from being powerless or absent is shown
-  as going up, and one that ends that way never is (`comparison_row`).
-- **Comparisons.** When two senates are lined up, each bloc of either is in exactly one row, and
-  only once (`pair_up`). A row reads `absent` on just the side where it has no bloc, and its Before
-  is the exact sum of its blocs' power (`comparison_row`).
+  (`power.measure`). `--with` changes none of those counts (`examine`).
+- **Powerless.** A bloc's row has its own name and its exact Decisive count. Its Power is
+  `powerless`, and its How often is 0.00%, exactly if it changes no outcome (`power_row`). The word
+  is right in a comparison too, where a merged bloc's Before is `powerless` exactly if all its
+  members were (`comparison_row`).
+- **Comparisons.** Each bloc of either senate is in exactly one row (`pair_up`). A row reads
+  `absent` on just the side where it has no bloc, and its Before is the exact sum of its blocs'
+  power. A bloc that gains power from having none is shown as going up, and one that ends with none
+  never is (`comparison_row`).
 - **Minimal coalitions.** Their count is exact, and one is left off the list only if the list is
-  full of earlier ones (`minimal.find`). That covers the search's pruning and its remembered counts.
-  The same holds for those that have a given bloc. Each line names just its coalition's members, in
-  the senate's order (`coalition_lines`), and a name that has a plus is in quotes (`as_listed`).
-- **Rounding.** A fraction is rounded half up to a hundredth of a point. Only nothing is shown as
-  0.00%, and only everything as 100.00%. The shift between two fractions is `none` exactly if
-  they're equal, and `up` exactly if the second is larger (src/percent.stet).
-- **The Gray code** changes one bit at each step, and never repeats a code.
+  full of earlier ones. The same holds for those that have a given bloc (`minimal.find`). Each line
+  names just its coalition's members, in the senate's order (`coalition_lines`), and a name that has
+  a plus is in quotes (`as_listed`).
+- **Rounding.** Only nothing is shown as 0.00%, and only everything as 100.00%. Rounding never makes
+  a shift read `none`, or turns it around. The step that rounds gives the nearest hundredth of a
+  point, and a tie goes up (src/percent.stet).
+- **The Gray code** changes one bloc at each step, and never repeats a coalition.
 
-Checked on every run, by checks that are proved to mean this. The program would stop if one failed.
+Checked on every run, by checks that are themselves proved. The program would stop if one failed.
 - Each listed coalition has only the senate's blocs, wins, and loses when any one member leaves. With
   `--with`, it has the bloc.
 - A list is in order, repeats nothing, and is as long as was asked for unless it has them all. Given
@@ -183,18 +180,19 @@ Checked on every run, by checks that are proved to mean this. The program would 
 Only tested:
 - **That a run finishes.** The proofs are about the answers that are given. They don't rule out a
   hang, or a stop at an overflow, an index out of range or one of the checks above.
-- **Reading the input,** with its errors and exit codes. The proofs start from the parsed numbers
-  and shares.
-- **Making a rule's changes.** The proofs take a rule's senate as given, along with what each bloc
-  became in it. That those are what its lines ask for is tested.
-- **Following the bloc that `--with` names.** The proofs take as given which bloc stands for it
-  under a rule, or that it's absent. That the option leaves the printed tables and comparisons alone
-  is tested too.
-- **The rest of the report.** The proofs end at a table's cells and a list's lines. They don't cover
-  the headings, the columns that repeat the weights, the order of a comparison's rows, which
-  fraction each shift or percentage other than Before is of, how its digits are written, or how the
-  pieces are laid out and printed. That a list's line can be read in only one way is tested on drawn
-  names.
+- **Reading the input,** with its errors and exit codes. The proofs start from the numbers and
+  shares that were read.
+- **Making a rule's changes.** The proofs take as given a rule's senate, and what each bloc became
+  in it.
+- **Finding the bloc that `--with` names** under each rule, or that it's absent.
+- **The figures under How often, Power, After and Shift.** The counts behind them are proved. Apart
+  from the cases above, working out a figure and a shift's direction from those counts is tested. So
+  is writing the digits of any percentage.
+- **Printing the report.** The proofs end at a table's cells and a list's lines. Tests check that
+  all of those are printed, in order, and that `--with` changes no printed table or comparison. They
+  also check the columns of weights, and the lines that show the thresholds and the numbers of
+  winning and minimal coalitions.
+- **That a list's line can be read in only one way,** whatever the blocs are called.
 - **Speed.** A test asks for 50 million coalitions a second on 30 blocs. Another asks that `--with`
   takes at most twice the CPU time, for the largest, smallest and powerless blocs of a few senates.
 
