@@ -303,6 +303,36 @@ test "a mistake in a share or a change says what's wrong on which line" with sce
   })
 }
 
+test "a slip on a line doesn't give it the values that follow its own" with scenarios {
+  others = "bloc South: 600 0 0\nbloc Isles: 300 0 0\nrule now: >1/2 0 0\n"
+  three = "bloc A: 50 0 0\nbloc B: 30 0 0\nbloc C: 20 0 0\nrule now: >1/2 0 0\n"
+  wider = "{three}rule wider: >1/2 0 0\n"
+  (input, line_number) = each(
+    ("bloc North: 1,200 0 0  # was: 200 0 0\n{others}", 1),
+    ("bloc North:\u{a0}1200 0 0  # was: 200 0 0\n{others}", 1),
+    ("bloc East: 100 0 0\nbloc North 1200 0 0  # was: 200 0 0\n{others}", 2),
+    ("{others}bloc North 1200 0 0  bloc West: 600 0 0\n", 4),
+    ("{others}bloc North:\u{a0}1200\u{a0}0\u{a0}0  bloc West: 600 0 0\n", 4),
+    ("{three}rule reform: 55 % 0 0  # was: 2/3 0 0\n", 5),
+    ("{three}rule reform: 1/2 0  # was: 2/3 0 0\n", 5),
+    ("{wider}admit East: 1,200 0 0  # was: 200 0 0\n", 6),
+    ("{wider}admit East: 12 0  # was: 20 0 0\n", 6),
+  )
+
+  with_tool(() => {
+    run = run_command("", input: input)
+    expect run.exit_code == 1 and run.stdout == ""
+    expect run.stderr.starts_with("decide: line {line_number}: a name can't have ")
+  })
+}
+
+test "the owner's sample of odd but good names gives its whole report" with scenarios {
+  with_tool(() => {
+    expect run_command("", input: golden_text("odd_names.txt"))
+      == CommandResult { stdout: golden_text("odd_names.report") }
+  })
+}
+
 test "the owner's samples of --with give their whole reports" with scenarios {
   (name, options) = each(
     ("with_largest", "--with 'Capital League'"),
