@@ -105,6 +105,92 @@ test "whatever follows an entry on its line, it's read as written or refused" (
   expect rules[0].senate.names == [name] and rules[0].senate.weights == [Tallies(seats, 0, 4)]
 }
 
+table Space | text: Str {
+  plain     | " "
+  wide      | "   "
+  no_break  | "\u{a0}"
+  thin      | "\u{2009}"
+  narrow    | "\u{202f}"
+  east      | "\u{3000}"
+}
+
+// A value as a clerk might type it in one word, rightly or not.
+table Typed | text: Str {
+  number    | "1200"
+  grouped   | "1,200"
+  negative  | "-5"
+  letter_o  | "12O0"
+  share     | ">1/2"
+  decimal   | "66,7%"
+}
+
+// Line 4 is of this kind. A `set` has the bloc that it names on the next line.
+fn input_with(kind: Kind, name: Str) -> Text {
+  later = if kind is :set { "bloc {name}: 1 1 1" } else { "" }
+  "bloc Z: 1 1 1\nrule Y: 1 1 1\nrule Z: 1 1 1\n{kind.name} {name}: 7 8 9\n{later}"
+}
+
+test "however its three values are typed, a line never gets those of what follows it" (
+  kind: Kind,
+  values: [(Space, Typed); 3],
+) {
+  colon = each(":", ";", "")
+  typed = values.map(((space, value)) => "{space.text}{value.text}").join("")
+  rest = each("  # was", ", not", "  bloc West")
+  expect parse(input_with(kind, "North{colon}{typed}{rest}")) fails Refusal { line_number: 4, .. }
+}
+
+test "however few values follow its colon, a line never gets those of a # remark" (
+  kind: Kind,
+  values: [(Space, Typed); 2],
+) {
+  typed = values.first_items(each(0..=2)).map(((space, value)) => "{space.text}{value.text}")
+  name = "North:{typed.join("")}{each("#", "  # was")}"
+  expect parse(input_with(kind, name)) fails Refusal { line_number: 4, .. }
+}
+
+table Word | text: Str | has_digit: Bool = false {
+  letters  | "Ré"
+  number   | "2027"    | true
+  mixed    | "B2b"     | true
+  arabic   | "٣"
+  colon    | "Plan:"
+  clause   | "5:2"     | true
+  hash     | "#"
+  numbered | "#3"      | true
+}
+
+test "a name is refused just if it breaks the owner's rule, and is otherwise read as written" (
+  kind: Kind,
+  drawn: [(Word, Space); 5],
+) {
+  words = drawn.first_items(each(1..=5))
+  var name = "", breaks_the_rule = false
+  for at, (word, space) in words {
+    name.add(if at == 0 { word.text } else { "{space.text}{word.text}" })
+    earlier = words[..at].map(((other, _)) => other)
+    if word is :hash | :numbered and earlier.any(other => other is :colon | :clause) {
+      breaks_the_rule = true
+    }
+
+    if at >= 2 and word.has_digit and earlier[at - 1].has_digit and earlier[at - 2].has_digit {
+      breaks_the_rule = true
+    }
+  }
+
+  if breaks_the_rule {
+    expect parse(input_with(kind, name)) fails Refusal { line_number: 4, .. }
+    return
+  }
+
+  rules = parse(input_with(kind, name))
+  if kind is :rule {
+    expect rules[2].name == name and rules[2].thresholds == Tallies(7, 8, 9)
+  } else {
+    expect rules[1].blocs() == ["Z: 1 1 1", "{name}: 7 8 9"]
+  }
+}
+
 test "a comment that ends with a lone CR doesn't hide the next bloc" {
   input = "bloc B: 3 0 0\n# note\rbloc A: 5 0 0\nrule R: 3 0 0\n"
   expect parse(input) fails Refusal { problem: :odd_line_break, line_number: 2 }
