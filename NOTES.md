@@ -1,10 +1,10 @@
 # Notes
 
 ## Open questions about the spec
-- **Does `--with` list a coalition that needs every partner, but would win without the bloc itself?**
-  Taken as no. "No partner to spare" could be read that way, but the spec says that every listed
-  coalition loses when any one member leaves (rule 5). So the list is the usual one, less the
-  coalitions that lack the bloc, and a powerless bloc's count is 0.
+- **May a `bloc` line have a name that a merge would make, such as `Left: the union + District #3`?**
+  Taken as no. Any name that a merge makes is good, so the merge, its report and `--with` all accept
+  that one. But a line whose name has a `#` after a colon is always refused (rule 12). So to write
+  that senate out as a file of its own (rule 7), a clerk has to rename the bloc.
 
 ## Rules that must always hold
 1. A coalition wins exactly when it reaches all three thresholds. One tally never spills into
@@ -23,12 +23,14 @@
 10. `--with` changes no table and no comparison.
 11. A list's heading counts exactly the lines that a long enough list would have, and a shorter list
     is the start of that one, with `--with` or without.
+12. A `bloc`, `rule`, `set` or `admit` line is always refused if its name has a `#` after a colon, or
+    three words in a row that each have a digit, whatever values follow.
 
 ## Other rules
 - A coalition holds the sum of its members' regions and committees, so no two blocs share one.
-- A name runs up to the last colon on its line. It can't have control characters, or a colon that's
-  followed by three values. So a remark or a second entry after a line's values is refused. In a
-  rule's name those values include shares, even mistaken ones such as `3/2`.
+- A name can't have control characters.
+- The spaces that separate a name's words are all those that Unicode counts as white space. A
+  zero-width space (U+200B) isn't one of them.
 - The name after `drop` is the rest of its line. Only `merge` reads quotes, and it also accepts them
   around a name that doesn't need them. It needs a space on each side of a plus.
 - Lines end with LF or CR LF. Any other line break in the middle of a line is refused, even in a

@@ -12,7 +12,7 @@ shift it. It tries every coalition, so its counts are exact.
 ## The input
 Each line gives whole numbers of seats, regions and committees: what a bloc holds, or what a rule
 needs. A coalition wins if it reaches all three thresholds. A line that starts with `#` is a
-comment, and nothing can follow a line's three values.
+comment. Don't put a remark after a line's three values.
 
     bloc Capital League:   42 1 4
     bloc Harbor Guilds:    27 2 2
@@ -25,6 +25,18 @@ comment, and nothing can follow a line's three values.
 The three tallies share one word. Each takes the bits of its total, or of its threshold if that's
 larger, and together they may take 61. So a million of each fits, as do a billion seats with 30,000
 regions and 30,000 committees.
+
+### Names
+On a `bloc`, `rule`, `set` or `admit` line, the name runs to the last colon. So that a remark or a
+second entry doesn't supply the values, the line is refused if its name has either:
+
+- a `#` anywhere after a colon, or
+- three words in a row that each have a digit from 0 to 9. Any kind of space separates words, a
+  no-break space too.
+
+`District #3`, `Left: the union` and `Plan B: 2027 or 2028` are good names, and so is any name that
+a merge makes. A slip that this rule doesn't cover is read as part of the name. For example,
+`bloc North: 12 0, was: 20 0 0` gives 20 seats to a bloc named `North: 12 0, was`.
 
 ### Shares
 A rule's threshold may be a share of that tally's total, up to the whole. It's a fraction with a
@@ -180,8 +192,8 @@ Checked on every run, by checks that are themselves proved. The program would st
 Only tested:
 - **That a run finishes.** The proofs are about the answers that are given. They don't rule out a
   hang, or a stop at an overflow, an index out of range or one of the checks above.
-- **Reading the input,** with its errors and exit codes. The proofs start from the numbers and
-  shares that were read.
+- **Reading the input,** with its errors and exit codes, and the rule for names. The proofs start
+  from the numbers and shares that were read.
 - **Making a rule's changes.** The proofs take as given a rule's senate, and what each bloc became
   in it.
 - **Finding the bloc that `--with` names** under each rule, or that it's absent.

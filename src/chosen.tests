@@ -40,6 +40,12 @@ test "a merged bloc is absent where its members are apart, or are merged with an
   expect followed("a + b") == ["no A + B", "A + B", "no A + B", "no A + B"]
 }
 
+test "a merged bloc is found by a name that no `bloc` line could have" {
+  input = "bloc L: x: 1 0 0\nbloc #3: 1 0 0\nrule now: 1 0 0\nrule pact: 1 0 0\nmerge #3 + L: x"
+  rules = senate.parse(input)
+  expect Chosen(rules, "L: x + #3")?.scope_in(rules[1].senate) == Scope.with_bloc(0)
+}
+
 test "a name has to be written as a table has it" {
   expect followed(each("", "Ile", "B + A", `"A + B"`, "A+B", "now")) is none
 }

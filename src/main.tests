@@ -291,7 +291,8 @@ test "a mistake in a share or a change says what's wrong on which line" with sce
     ),
     (
       "{two}rule now: 2/3 0 0 # was: 1/2 0 0\n",
-      "line 3: nothing can follow the three numbers, so put the rest on its own line",
+      "line 3: a name runs to the last colon, and can't have a `#` after a colon, "
+        + "or three words in a row that each have a digit",
     ),
   ]
 
@@ -322,7 +323,7 @@ test "a slip on a line doesn't give it the values that follow its own" with scen
   with_tool(() => {
     run = run_command("", input: input)
     expect run.exit_code == 1 and run.stdout == ""
-    expect run.stderr.starts_with("decide: line {line_number}: a name can't have ")
+    expect run.stderr.starts_with("decide: line {line_number}: a name runs to the last colon")
   })
 }
 

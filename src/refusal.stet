@@ -6,6 +6,7 @@ pub table Problem | message: Str {
   unknown_line    | "expected `bloc NAME: SEATS REGIONS COMMITTEES`, or the same with `rule`, or a change that --help lists"
   no_name         | "expected a name before the colon"
   nobody_to_drop  | "expected a bloc's name after `drop`"
+  values_in_name  | "a name runs to the last colon, and can't have a `#` after a colon, or three words in a row that each have a digit"
   unprintable     | "a name can't have a tab or another control character"
   repeated_name   | "that name is already taken"
   bad_numbers     | "expected three whole numbers, 0 or more: seats, regions and committees"
@@ -14,7 +15,6 @@ pub table Problem | message: Str {
   bad_denominator | "a fraction's denominator has to be from 1 to 1,000,000"
   over_the_whole  | "a share can't be more than the whole"
   misplaced_share | "only a rule takes shares, so give whole numbers"
-  after_numbers   | "nothing can follow the three numbers, so put the rest on its own line"
   huge_number     | "that number is too large for one 64-bit word"
   too_many_blocs  | "a senate can have at most 30 blocs"
   too_wide        | "the three tallies need more than one 64-bit word, so count in larger units"

@@ -184,7 +184,7 @@ fn parse_line(bytes: [u8], line_number: Int) -> Entry? {
   kind = Kind.from_name(keyword) else fail Problem.unknown_line
   name = unicode.trim(heading.trim_prefix(keyword))
   if name.is_empty() { fail Problem.no_name }
-  if has_an_entrys_values(name, kind) { fail Problem.after_numbers }
+  if could_hide_values(name) { fail Problem.values_in_name }
   if name.char_list().any(char => char.is_unsafe_to_print()) { fail Problem.unprintable }
 
   match kind {
@@ -201,25 +201,25 @@ fn after_keyword(line: Str, keyword: Str) -> Str? {
 
 fn is_line_break(char: Char) -> Bool { char is '\n'..='\r' | '\u{85}' | '\u{2028}' | '\u{2029}' }
 
-// A name may have colons. But if three values follow one, the entry ended there, and the line's
-// last colon belongs to a remark or to another entry.
-fn has_an_entrys_values(name: Str, kind: Kind) -> Bool {
-  (_, some(rest)) = name.cut(':') else return false
-  rest.split(':').any(part => {
-    [seats, regions, committees, ..] = part.words().list() else return false
-    is_value(seats, kind)
-      and is_value(regions, kind)
-      and (committees[0].is_digit() or is_value(committees, kind))
-  })
+// A name runs to its line's last colon. If that colon belongs to a remark or to another entry, the
+// name has taken in the line's own values, which may be mistyped.
+fn could_hide_values(name: Str) -> Bool {
+  if name.cut(':').1 is some(after_colon) and after_colon.has('#') { return true }
+
+  var in_a_row = 0
+  for word in unicode.words(name) {
+    in_a_row = if has_digit(word) { in_a_row + 1 } else { 0 }
+    if in_a_row == 3 { return true }
+  }
+
+  false
 }
 
-fn is_value(word: Str, kind: Kind) -> Bool {
-  is_number(word) or (kind is :rule and looks_like_a_share(word))
-}
+fn has_digit(word: Str) -> Bool { word.bytes.any(byte => byte.is_digit()) }
 
 // This takes in mistakes such as 3/2, 66.667% and >51, but not a date such as 1/2/2027.
 fn looks_like_a_share(word: Str) -> Bool {
-  if word.starts_with(">") or word.has('%') { return word.bytes.any(byte => byte.is_digit()) }
+  if word.starts_with(">") or word.has('%') { return has_digit(word) }
   (numerator, some(denominator)) = word.cut('/') else return false
   is_number(numerator) and is_number(denominator)
 }

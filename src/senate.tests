@@ -47,26 +47,28 @@ test "a remark or a second entry after the numbers doesn't take their place" {
   line =
     each("bloc A: 5 0 0 # was: 1 0 0", "bloc A: 5 0 0 bloc C: 1 0 0", "rule S: 5 0 0, not: 3 0 0")
   input = "bloc B: 3 0 0\nrule R: 5 0 0\n{line}"
-  expect parse(input) fails Refusal { problem: :after_numbers, line_number: 3 }
+  expect parse(input) fails Refusal { problem: :values_in_name, line_number: 3 }
 }
 
 test "a remark after a rule's shares doesn't take their place, even if a share is malformed" {
   values = each("2/3 0 0", "0 55% 0", "0 0 >1/2", ">50% >1/2 66.67%", "3/2 .5% >1", "0 0 .5%")
   remark = each(" # was: 1/2 0 0", ", not: 1 0 0", " rule S: 1 0 0")
   input = "bloc B: 3 0 0\nrule R: {values}{remark}"
-  expect parse(input) fails Refusal { problem: :after_numbers, line_number: 2 }
+  expect parse(input) fails Refusal { problem: :values_in_name, line_number: 2 }
 }
 
 test "a name may still have what only resembles shares" {
-  name = each(
-    "Due: 1/2/2027 10 30",
-    "Session: 2026 / 2027",
-    "Plan: 2 > 1",
-    "Up: 5 % 2",
-    "Act: 2/3 or 55%",
-  )
-  rules = parse("bloc Act: 1/2 3 4: 5 0 0\nrule {name}: 3 0 0")
-  expect rules[0].senate.names == ["Act: 1/2 3 4"] and rules[0].name == name
+  name = each("Session: 2026 / 2027", "Plan: 2 > 1", "Up: 5 % 2", "Act: 2/3 or 55%")
+  rules = parse("bloc {name}: 5 0 0\nrule {name}: 3 0 0")
+  expect rules[0].senate.names == [name] and rules[0].name == name
+}
+
+test "three words with digits are refused in a name, even if they aren't values" {
+  name = each("Due: 1/2/2027 10 30", "Act: 1/2 3 4", "Wards 1, 2, 3")
+  expect parse(input_with(each(Kind.all), name)) fails Refusal {
+    problem: :values_in_name,
+    line_number: 4,
+  }
 }
 
 test "a share is of its own tally's total, with the blocs that come after the rule" {
@@ -310,7 +312,7 @@ test "a bad change is refused, with its line's number or its rule's" {
     ("set A", :unknown_line, 6),
     ("set A: 1 2", :bad_numbers, 6),
     ("set A: 1/2 0 0", :misplaced_share, 6),
-    ("set A: 1 0 0 # was: 2 0 0", :after_numbers, 6),
+    ("set A: 1 0 0 # was: 2 0 0", :values_in_name, 6),
     ("set A: {1 << 61} 0 0", :huge_number, 6),
     ("set X: 1 0 0", :unknown_bloc, 6),
     ("set A: 1 0 2\nset a: 1 0 2", :named_twice, 7),
@@ -318,7 +320,7 @@ test "a bad change is refused, with its line's number or its rule's" {
     ("set A: {1 << 60} 0 0\nset C: {1 << 60} 0 0", :too_wide, 5),
     ("admit : 1 0 0", :no_name, 6),
     ("admit X: 0 50% 0", :misplaced_share, 6),
-    ("admit X: 1 0 0 drop A: 2 0 0", :after_numbers, 6),
+    ("admit X: 1 0 0 drop A: 2 0 0", :values_in_name, 6),
     ("admit X\u{1b}[2J: 1 0 0", :unprintable, 6),
     ("admit a: 1 0 0", :repeated_name, 6),
     ("admit X: 1 0 0\nbloc x: 1 0 0", :repeated_name, 6),

@@ -91,8 +91,10 @@ def cells(line):
 
 
 def run_alone(name, blocs, thresholds, *options):
-    lines = [entry("bloc", row.name, row.weight) for row in blocs]
-    return run([*lines, entry("rule", name, thresholds)], *options).stdout
+    # A merged name may have a # after a colon, but a `bloc` line's can't. So @ stands in for #.
+    lines = [entry("bloc", row.name.replace("#", "@"), row.weight) for row in blocs]
+    options = [option.replace("#", "@") for option in options]
+    return run([*lines, entry("rule", name, thresholds)], *options).stdout.replace("@", "#")
 
 
 def report_alone(name, blocs, thresholds, notes):
