@@ -366,6 +366,15 @@ test "--with refuses a name that no table has, unless the input has a mistake" w
   })
 }
 
+test "a second --with is a wrong option, even for the same bloc" with scenarios {
+  input = "bloc A: 50 0 0\nbloc B: 30 0 0\nbloc C: 20 0 0\nrule now: >1/2 0 0\n"
+  with_tool(() => {
+    run = run_command("--with A --with {each("B", "A")}", input: input)
+    expect run.exit_code == 2 and run.stdout == ""
+    expect run.stderr.contains("--with can be given only once")
+  })
+}
+
 test "--with takes a name that starts with a dash" with scenarios {
   with_tool(() => {
     expect run_command("--with -left", input: "bloc -Left: 1 0 0\nrule R: 1 0 0").stdout
