@@ -375,6 +375,30 @@ test "a second --with is a wrong option, even for the same bloc" with scenarios 
   })
 }
 
+table Argument | text: Str       | names_a_bloc: Bool = false {
+  apart        | "--with North"  | true
+  joined       | "--with=South"  | true
+  unknown      | "--with --with" | true
+  long_list    | "--list 1"
+  short_list   | "-l2"
+}
+
+test "a command line is refused if it names two blocs, and otherwise its last --list counts" (
+  drawn: [Argument; 4],
+) with scenarios {
+  arguments = drawn.first_items(each(0..=4))
+  blocs = arguments.filter(argument => argument.names_a_bloc)
+  list = arguments.last_where(argument => not argument.names_a_bloc)?.text else ""
+  with_tool(() => {
+    run = run_command("council {arguments.map(argument => argument.text).join(" ")}")
+    if blocs.size > 1 {
+      expect run.exit_code == 2 and run.stdout == "" and run.stderr.contains("only once")
+    } else {
+      expect run == run_command("council {list} {blocs.first()?.text else ""}")
+    }
+  })
+}
+
 test "--with takes a name that starts with a dash" with scenarios {
   with_tool(() => {
     expect run_command("--with -left", input: "bloc -Left: 1 0 0\nrule R: 1 0 0").stdout
