@@ -57,3 +57,4 @@
   found by its name alone, so `A + B` is absent where A and B are apart, or are merged with C too.
 - The argument after `--with` is always the name, even if it starts with a dash. Spaces around it
   are ignored, and quotes are part of it.
+- If `--list` is given more than once, the last one counts.

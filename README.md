@@ -126,6 +126,7 @@ bloc is in. The tables and comparisons stay the same.
 
 - NAME is a bloc in any rule's table, written as it is there, in any case of letters. If no table
   has it, the exit code is 2, unless the input has a mistake too.
+- `--with` can be given only once. A second one is a wrong option, even with the same name.
 - The bloc can't be spare either, so a powerless one has a count of 0.
 - Under a rule that merges the bloc, the merged bloc stands for it, and the heading has that name.
 - Under a rule whose senate lacks it, the heading ends `with River Towns: absent`, spelled as in the

@@ -37,9 +37,9 @@ import ./voting { is_member, wins_with_nobody_to_spare }
 // name as any rule's table does, in any case of letters. A merged bloc stands for its members.
 //
 data Options {
-  file: cli.FileOrDash?,  // the senate, or standard input if it's left out
-  list: Size = 10,        // list up to N minimal winning coalitions for each rule
-  bloc: cli.AnyText?,     // count and list only the ones that this bloc is in
+  file: cli.FileOrDash?,    // the senate, or standard input if it's left out
+  list: Size = 10,          // list up to N minimal winning coalitions for each rule
+  bloc: List<cli.AnyText>,  // count and list only the ones that this bloc is in
 }
 
 Options is cli.Cli { file as "FILE", list as "-l --list N", bloc as "--with NAME" }
@@ -113,8 +113,20 @@ fn report_error(exit_code: u8, message: Str) -> u8 {
   io.report(exit_code, "decide: {system.unquoted_line(message)}")
 }
 
+// --with is a List only so that a second one is noticed, and the help mustn't invite one. cli's
+// reject_repeats would refuse a second --list too.
+fn print_help(lines: [LogLine]) {
+  for line in lines { Console.print("{line}".trim_suffix(" (can be repeated)")) }
+}
+
 fn main() -> u8 {
-  options = cli.read<Options>("decide") catch e { return cli.report(e) }
+  options = cli.read<Options>("decide", prints_help: false) catch e {
+    if e.reason is not :help { return cli.report(e) }
+    print_help(e.help)
+    return 0
+  }
+
+  if options.bloc.size > 1 { return report_error(2, "--with can be given only once") }
   input = io.reader_or_stdin(options.file?.path()).read_all() catch e {
     return report_error(2, "{e}")
   }
@@ -125,7 +137,7 @@ fn main() -> u8 {
   }
 
   var chosen: Chosen? = none
-  if options.bloc?.text() is some(name) {
+  if options.bloc.first()?.text() is some(name) {
     chosen = Chosen(rules, name)
     if chosen is none {
       return report_error(2, "--with: no rule's table has a bloc named \"{name}\"")

@@ -369,9 +369,8 @@ test "--with refuses a name that no table has, unless the input has a mistake" w
 test "a second --with is a wrong option, even for the same bloc" with scenarios {
   input = "bloc A: 50 0 0\nbloc B: 30 0 0\nbloc C: 20 0 0\nrule now: >1/2 0 0\n"
   with_tool(() => {
-    run = run_command("--with A --with {each("B", "A")}", input: input)
-    expect run.exit_code == 2 and run.stdout == ""
-    expect run.stderr.contains("--with can be given only once")
+    expect run_command("--with A --with {each("B", "A")}", input: input)
+      == CommandResult { exit_code: 2, stderr: "decide: --with can be given only once\n" }
   })
 }
 
@@ -406,8 +405,11 @@ test "--with takes a name that starts with a dash" with scenarios {
   })
 }
 
-test "--help describes --with" with scenarios {
-  with_tool(() => { expect run_command("--help").stdout.contains("--with NAME") })
+test "--help describes --with, and doesn't invite a second one" with scenarios {
+  with_tool(() => {
+    help = run_command("--help").stdout
+    expect help.contains("--with NAME") and not help.contains("repeat")
+  })
 }
 
 test "--help shows shares and each kind of change" with scenarios {
