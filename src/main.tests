@@ -257,6 +257,14 @@ test "a mistake prints one message and no report" with scenarios {
   })
 }
 
+test "a refusal gives the code of a direction mark that can't be seen" with scenarios {
+  with_tool(() => {
+    run = run_command("", input: "bloc A: 5 0 0\nbloc צפון\u{200f}: 4 0 0\nrule now: >1/2 0 0\n")
+    expect run.exit_code == 1 and run.stdout == ""
+    expect run.stderr.starts_with("decide: line 2: ") and run.stderr.contains("U+200F")
+  })
+}
+
 const golden = embed "golden/"
 
 fn golden_text(name: Str) -> Text {
