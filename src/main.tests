@@ -265,6 +265,37 @@ test "a refusal gives the code of a direction mark that can't be seen" with scen
   })
 }
 
+table Forbidden  | text: Str    | code: Str {
+  null           | "\u{0}"      | "U+0000"
+  tab            | "\t"         | "U+0009"
+  lone_cr        | "\r"         | "U+000D"
+  escape         | "\u{1b}"     | "U+001B"
+  next_line      | "\u{85}"     | "U+0085"
+  arabic_mark    | "\u{61c}"    | "U+061C"
+  right_to_left  | "\u{200f}"   | "U+200F"
+  line_separator | "\u{2028}"   | "U+2028"
+  private        | "\u{10fe80}" | "U+10FE80"
+}
+
+test "on any kind of line, a name's first forbidden character is given by its code" with scenarios {
+  forbidden = each(Forbidden.all)
+  name = "Ré{forbidden.text}x{each("", "\u{202e}")}"
+  line = each(
+    "bloc {name}: 1 1 1",
+    "rule {name}: 1 1 1",
+    "set {name}: 1 1 1",
+    "admit {name}: 1 1 1",
+    "drop {name}",
+    "merge North + {name}",
+  )
+
+  with_tool(() => {
+    run = run_command("", input: "{council}\nrule next: 5 1 1\n{line}\n")
+    expect run.exit_code == 1 and run.stdout == "" and run.stderr.starts_with("decide: line 7: ")
+    expect run.stderr.contains(forbidden.code) and run.stderr.count("U+") == 1
+  })
+}
+
 const golden = embed "golden/"
 
 fn golden_text(name: Str) -> Text {
