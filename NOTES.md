@@ -28,13 +28,13 @@
 
 ## Other rules
 - A coalition holds the sum of its members' regions and committees, so no two blocs share one.
-- A name can't have control characters.
+- If a name breaks rule 12 and has a forbidden character too, the message is about rule 12.
 - The spaces that separate a name's words are all those that Unicode counts as white space. A
   zero-width space (U+200B) isn't one of them.
 - The name after `drop` is the rest of its line. Only `merge` reads quotes, and it also accepts them
   around a name that doesn't need them. It needs a space on each side of a plus.
 - Lines end with LF or CR LF. Any other line break in the middle of a line is refused, even in a
-  comment.
+  comment, and the message gives its code.
 - Two blocs, or two rules, can't have names that differ only in case. Names that only look alike,
   such as two that differ by an invisible character, are allowed.
 - An admitted or merged bloc can't have the name of any `bloc` line, even one that its rule drops.

@@ -38,6 +38,9 @@ second entry doesn't supply the values, the line is refused if its name has eith
 a merge makes. A slip that this rule doesn't cover is read as part of the name. For example,
 `bloc North: 12 0, was: 20 0 0` gives 20 seats to a bloc named `North: 12 0, was`.
 
+A name can't have a tab, a direction mark or another control character either. The message gives the
+first one's code, such as `U+200F`.
+
 ### Shares
 A rule's threshold may be a share of that tally's total, up to the whole. It's a fraction with a
 denominator from 1 to 1,000,000, or a percentage with at most two decimals. The threshold is the

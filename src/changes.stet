@@ -76,7 +76,12 @@ fn Draft.reserve(edit self, name: Str) -> Bool {
 }
 
 fn Draft.find_unchanged(self, name: Str) -> Size {
-  bloc = @positions.get(unicode.name_key(name)) else fail Problem.unknown_bloc
+  bloc = @positions.get(unicode.name_key(name)) else {
+    // The name may look just like a bloc's. Spaces around it, even tabs, are never the reason.
+    refuse_unprintable(unicode.trim(name))
+    fail Problem.unknown_bloc
+  }
+
   if @fates[bloc] is not :unchanged { fail Problem.named_twice }
   bloc
 }

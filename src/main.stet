@@ -133,7 +133,7 @@ fn main() -> u8 {
 
   rules = senate.parse(input) catch refusal {
     place = if refusal.line_number is some(number) { "line {number}: " } else { "" }
-    return report_error(1, "{place}{refusal.problem.message}")
+    return report_error(1, "{place}{refusal.problem.in_full()}")
   }
 
   var chosen: Chosen? = none

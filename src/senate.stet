@@ -164,7 +164,10 @@ fn parse_line(bytes: [u8], line_number: Int) -> Entry? {
   line = unicode.trim(bytes.utf8() else fail Problem.not_utf8)
 
   // An editor may show what follows such a break as its own line, so a comment mustn't hide it.
-  if line.chars.any(char => is_line_break(char)) { fail Problem.odd_line_break }
+  for char in line.chars {
+    if is_line_break(char) { fail Problem.odd_line_break(char) }
+  }
+
   if line.is_empty() or line.starts_with("#") { return none }
 
   // These two have no values, so a colon is just part of a name.
@@ -185,7 +188,7 @@ fn parse_line(bytes: [u8], line_number: Int) -> Entry? {
   name = unicode.trim(heading.trim_prefix(keyword))
   if name.is_empty() { fail Problem.no_name }
   if could_hide_values(name) { fail Problem.values_in_name }
-  if name.char_list().any(char => char.is_unsafe_to_print()) { fail Problem.unprintable }
+  refuse_unprintable(name)
 
   match kind {
     :bloc => :bloc(BlocLine { name, weight: parse_weight(values), line_number })
@@ -200,6 +203,12 @@ fn after_keyword(line: Str, keyword: Str) -> Str? {
 }
 
 fn is_line_break(char: Char) -> Bool { char is '\n'..='\r' | '\u{85}' | '\u{2028}' | '\u{2029}' }
+
+fn refuse_unprintable(name: Str) {
+  for char in name.chars {
+    if char.is_unsafe_to_print() { fail Problem.unprintable(char) }
+  }
+}
 
 // A name runs to its line's last colon. If that colon belongs to a remark or to another entry, the
 // name has taken in the line's own values, which may be mistyped.

@@ -15,7 +15,7 @@ test "a bad line is refused, with its number" {
     ("party B: 1 2 3", :unknown_line),
     (": 1 2 3", :unknown_line),
     ("bloc : 1 2 3", :no_name),
-    ("bloc B\u{1b}[2J: 1 2 3", :unprintable),
+    ("bloc B\u{1b}[2J: 1 2 3", :unprintable('\u{1b}')),
     ("bloc a: 1 2 3", :repeated_name),
     ("rule A: 1 2 3", :repeated_name),
     ("bloc B: 1 2", :bad_numbers),
@@ -195,7 +195,7 @@ test "a name is refused just if it breaks the owner's rule, and is otherwise rea
 
 test "a comment that ends with a lone CR doesn't hide the next bloc" {
   input = "bloc B: 3 0 0\n# note\rbloc A: 5 0 0\nrule R: 3 0 0\n"
-  expect parse(input) fails Refusal { problem: :odd_line_break, line_number: 2 }
+  expect parse(input) fails Refusal { problem: :odd_line_break('\r'), line_number: 2 }
 }
 
 // Everything that Unicode says ends a line.
@@ -321,7 +321,7 @@ test "a bad change is refused, with its line's number or its rule's" {
     ("admit : 1 0 0", :no_name, 6),
     ("admit X: 0 50% 0", :misplaced_share, 6),
     ("admit X: 1 0 0 drop A: 2 0 0", :values_in_name, 6),
-    ("admit X\u{1b}[2J: 1 0 0", :unprintable, 6),
+    ("admit X\u{1b}[2J: 1 0 0", :unprintable('\u{1b}'), 6),
     ("admit a: 1 0 0", :repeated_name, 6),
     ("admit X: 1 0 0\nbloc x: 1 0 0", :repeated_name, 6),
     ("drop A\nadmit A: 1 0 0", :repeated_name, 7),
@@ -387,6 +387,14 @@ test "a merged bloc holds its members' sums, and stands where the earliest stood
   )
   expect rules[1].blocs() == ["A + E: F: 33 1 3", `Ré + C + "50+": 14 4 1`, "D: 16 0 0"]
   expect rules[1].senate.successors == [0, 1, 1, 1, 2, 0]
+}
+
+test "a merge ignores spaces around a quoted name, even tabs" {
+  expect parse("{proposal}merge \"A\t\" + C")[1].senate.names == ["A + C", "Ré"]
+  expect parse("{proposal}merge \"X\t\" + C") fails Refusal {
+    problem: :unknown_bloc,
+    line_number: 6,
+  }
 }
 
 test "damaged shares and changes are read or refused, and never panic" (
