@@ -41,6 +41,13 @@ a merge makes. A slip that this rule doesn't cover is read as part of the name. 
 A name can't have a tab, a direction mark or another control character either. The message gives the
 first one's code, such as `U+200F`.
 
+Wherever a bloc is looked up, its exact spelling always works. Another case of letters usually does
+too, but the input doesn't say what language it's in, so there are limits:
+
+- `I` is always the capital of `i`, and never of the Turkish `ı`. So `--with IŞIK` doesn't find
+  `Işık`. With blocs `Kır` and `Kir`, `drop KIR` drops `Kir`, with no warning.
+- `ß` counts as `ss`, so `Weiß` and `Weiss` can't both be blocs.
+
 ### Shares
 A rule's threshold may be a share of that tally's total, up to the whole. It's a fraction with a
 denominator from 1 to 1,000,000, or a percentage with at most two decimals. The threshold is the
@@ -63,8 +70,9 @@ senate as it is. Under a later rule, these lines change it for that rule alone:
 - `merge` makes two or more blocs one, which holds their sums and stands where the earliest stood.
   Write them as the report's lists do, quotes included, in any order. Its name is that list in the
   senate's order.
-- `set`, `drop` and `merge` name blocs that have `bloc` lines, in any case of letters. One rule's
-  changes can name a bloc only once, and an admitted or merged bloc needs a name that isn't taken.
+- `set`, `drop` and `merge` name blocs that have `bloc` lines, and ignore case within the limits
+  above. One rule's changes can name a bloc only once, and an admitted or merged bloc needs a name
+  that isn't taken.
 
 A rule's shares, counts, table and list are those of its own senate, after all its changes. That
 senate has to have 1 to 30 blocs, and fit in the word.
@@ -127,8 +135,8 @@ bloc is in. The tables and comparisons stay the same.
       Capital League + Hill Farmers + River Towns
       Harbor Guilds + Hill Farmers + River Towns
 
-- NAME is a bloc in any rule's table, written as it is there, in any case of letters. If no table
-  has it, the exit code is 2, unless the input has a mistake too.
+- NAME is a bloc in any rule's table, written as it is there. Case is ignored, within the limits
+  under [Names](#names). If no table has it, the exit code is 2, unless the input has a mistake too.
 - `--with` can be given only once. A second one is a wrong option, even with the same name.
 - The bloc can't be spare either, so a powerless one has a count of 0.
 - Under a rule that merges the bloc, the merged bloc stands for it, and the heading has that name.

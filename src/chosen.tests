@@ -46,6 +46,16 @@ test "a merged bloc is found by a name that no `bloc` line could have" {
   expect Chosen(rules, "L: x + #3")?.scope_in(rules[1].senate) == Scope.with_bloc(0)
 }
 
+test "a name's exact spelling finds its bloc, even where another case doesn't" {
+  names: List<Text> = ["Işık", "İzmir", "Kır", "Kir", "Weiß"]
+  blocs = names.map(name => "bloc {name}: 1 0 0\n").join("")
+  at = each(0..names.size)
+  rules = senate.parse("{blocs}rule now: 1 0 0\nrule next: 1 0 0\ndrop {names[at]}")
+  expect rules[1].senate.successors.find_where(successor => successor is none) == at
+  expect Chosen(rules, names[at])?.name == names[at]
+  expect Chosen(rules, each("IŞIK", "izmir")) is none
+}
+
 test "a name has to be written as a table has it" {
   expect followed(each("", "Ile", "B + A", `"A + B"`, "A+B", "now")) is none
 }

@@ -300,6 +300,15 @@ test "set changes a bloc for the nearest rule above, and that rule's shares foll
   expect rules.map(rule => rule.thresholds.seats) == [8, 17, 8]
 }
 
+test "the capital of i is always I, and ß counts as ss" {
+  rules = parse("bloc Kır: 1 0 0\nbloc Kir: 1 0 0\nrule now: 1 0 0\nrule next: 1 0 0\ndrop KIR")
+  expect rules[1].senate.names == ["Kır"]
+  expect parse("bloc Weiß: 1 0 0\nbloc Weiss: 1 0 0") fails Refusal {
+    problem: :repeated_name,
+    line_number: 2,
+  }
+}
+
 test "a change before the second rule is refused" {
   before = each("bloc A: 1 1 1\n\n", "bloc A: 1 1 1\nrule R: 1 1 1\n")
   change = each("set A: 2 2 2", "admit B: 2 2 2", "drop A", "merge A + B")
