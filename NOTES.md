@@ -53,8 +53,6 @@
   totals past it. If those fit, it names the first rule that doesn't, after all its changes. A
   number that's too large by itself is blamed on its own line, even in a change.
 - If any line is refused, no report is printed, even for the rules that were fine.
-- `--with` follows a bloc into a merge only if it has a `bloc` line. An admitted or merged bloc is
-  found by its name alone, so `A + B` is absent where A and B are apart, or are merged with C too.
 - The argument after `--with` is always the name, even if it starts with a dash. Spaces around it
   are ignored, and quotes are part of it.
 - If `--list` is given more than once, the last one counts.

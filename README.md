@@ -139,7 +139,9 @@ bloc is in. The tables and comparisons stay the same.
   under [Names](#names). If no table has it, the exit code is 2, unless the input has a mistake too.
 - `--with` can be given only once. A second one is a wrong option, even with the same name.
 - The bloc can't be spare either, so a powerless one has a count of 0.
-- Under a rule that merges the bloc, the merged bloc stands for it, and the heading has that name.
+- Only a bloc with a `bloc` line is followed into a merge. There the merged bloc stands for it, and
+  the heading has that name. An admitted or merged bloc is found by its name alone, so `A + B` is
+  absent where A and B are apart, and under `merge A + B + C` too.
 - Under a rule whose senate lacks it, the heading ends `with River Towns: absent`, spelled as in the
   first table that has it.
 

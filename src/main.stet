@@ -35,7 +35,7 @@ import ./voting { is_member, wins_with_nobody_to_spare }
 //
 // With --with, each list has only the minimal winning coalitions that one bloc is in. Write its
 // name as any rule's table does. Another case of letters usually works too.
-// A merged bloc stands for its members.
+// A bloc is followed into a merge only if it has a `bloc` line.
 //
 data Options {
   file: cli.FileOrDash?,    // the senate, or standard input if it's left out
