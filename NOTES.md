@@ -35,8 +35,8 @@
   around a name that doesn't need them. It needs a space on each side of a plus.
 - Lines end with LF or CR LF. Any other line break in the middle of a line is refused, even in a
   comment, and the message gives its code.
-- Two blocs, or two rules, can't have names that differ only in case. Names that only look alike,
-  such as two that differ by an invisible character, are allowed.
+- Two blocs, or two rules, can't have names that differ only in case, within README.md's limits.
+  Names that only look alike, such as two that differ by a zero-width space, are allowed.
 - An admitted or merged bloc can't have the name of any `bloc` line, even one that its rule drops.
   If two changes under one rule name the same bloc or give the same name, the later line is blamed.
 - A share has only digits around its `/` or its decimal point, and no space after its `>`. So `.5%`,

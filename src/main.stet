@@ -34,8 +34,8 @@ import ./voting { is_member, wins_with_nobody_to_spare }
 // In a merge, put a name in quotes if the report's lists do, as in "Greens + Left" + Farmers.
 //
 // With --with, each list has only the minimal winning coalitions that one bloc is in. Write its
-// name as any rule's table does. Another case of letters usually works too.
-// A bloc is followed into a merge only if it has a `bloc` line.
+// name as any rule's table does. Another case of letters usually works too. A bloc is followed into
+// a merge only if it has a `bloc` line.
 //
 data Options {
   file: cli.FileOrDash?,    // the senate, or standard input if it's left out
