@@ -99,6 +99,7 @@ For each rule, it prints a table and the minimal winning coalitions, which have 
 - **Power** is its share of all the blocs' counts (the Banzhaf index), or `powerless` if it has
   none.
 - `--list N` lists up to N coalitions, or 10 by default. Those of one size follow the blocs' order.
+  If `--list` is given more than once, the last one counts.
 - A list puts a name in quotes if it has a `+`, starts with a quote or is `(no blocs at all)`, and
   doubles any quote inside. So `"Greens + Left" + Farmers` has two members.
 
