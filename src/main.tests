@@ -296,6 +296,8 @@ test "on any kind of line, a name's first forbidden character is given by its co
   })
 }
 
+// golden/ holds the owner's samples. Each NAME.txt is an input, and NAME.report is all that the
+// program prints for it, with the options below. The file `help` is what --help prints.
 const golden = embed "golden/"
 
 fn golden_text(name: Str) -> Text {
@@ -303,15 +305,41 @@ fn golden_text(name: Str) -> Text {
   contents.utf8_lossy()
 }
 
-test "the owner's samples of shares and changes give their whole reports" with scenarios {
-  (name, listed) = each(("shares", 2), ("large_shares", 10), ("changes", 3), ("quoted_merge", 10))
+test "each of the owner's samples gives its whole report" with scenarios {
+  (name, options) = each(
+    ("shares", "--list 2"),
+    ("large_shares", "--list 10"),
+    ("changes", "--list 3"),
+    ("quoted_merge", "--list 10"),
+    ("odd_names", ""),
+    ("extreme_thresholds", ""),
+    ("extreme_percentages", ""),
+    ("with_largest", "--with 'Capital League'"),
+    ("with_short_list", "--with west --list 2"),
+    ("with_merged", "--with 'river towns'"),
+    ("with_admitted", "--with 'greens + left'"),
+    ("with_no_list", "--with B --list 0"),
+    ("with_odd_merge", "--with 'Left: the union + District #3'"),
+  )
+
   with_tool(() => {
-    expect run_command("--list {listed}", input: golden_text("{name}.txt"))
+    expect run_command(options, input: golden_text("{name}.txt"))
       == CommandResult { stdout: golden_text("{name}.report") }
   })
 }
 
-test "a mistake in a share or a change says what's wrong on which line" with scenarios {
+test "a file may have a byte order mark, CR LF, and a rule among its blocs" with scenarios {
+  file = "\u{feff}# The council\r\nbloc North: 4 1 0\r\nrule now: 5 1 1\r\n\r\n"
+    + "bloc South: 4 0 1\r\nbloc Isles: 1 1 1\r\nbloc Moor: 0 0 0"
+  table_text = council_report.cut_text("Minimal").0.replace("current", "now")
+  list = "Minimal winning coalitions: 3 (the first 1, smallest first)\n  North + South\n"
+  with_tool(() => {
+    scenarios.write_file("council.txt", file)
+    expect run_command("--list 5 -l 1 council.txt") == CommandResult { stdout: table_text + list }
+  })
+}
+
+test "a mistake in the input says what's wrong on which line" with scenarios {
   two = "bloc A: 3 0 0\nbloc B: 2 0 0\n"
   thirty = List.filled_by(30, i => "bloc B{i + 1}: 1 0 0\n").join("")
   swap = "rule swap: >1/2 0 0\nadmit New: 1 0 0\ndrop B1\n"
@@ -332,6 +360,22 @@ test "a mistake in a share or a change says what's wrong on which line" with sce
       "{two}rule now: 2/3 0 0 # was: 1/2 0 0\n",
       "line 3: a name runs to the last colon, and can't have a `#` after a colon, "
         + "or three words in a row that each have a digit",
+    ),
+    (
+      "rule now: 1 1 1\nbloc A: 1000000 1000000 1000000\nbloc B: 100000 100000 0\nbloc C: 1 1 1\n",
+      "line 3: the three tallies need more than one 64-bit word, so count in larger units",
+    ),
+    (
+      "bloc A: 3 0 0\nbloc B: 50% 0 0\nrule now: 2 0 0\n",
+      "line 2: only a rule takes shares, so give whole numbers",
+    ),
+    (
+      "bloc A: 3 0 0\nrule now: 1/2/2027 0 0\n",
+      "line 2: expected three whole numbers, 0 or more, or shares such as 2/3, 55% or >1/2",
+    ),
+    (
+      "{two}rule now: 3 0 0\nrule next: 3 0 0\ndrop B\u{200e}\n",
+      "line 5: a name can't have a tab, a direction mark or another control character (U+200E)",
     ),
   ]
 
@@ -363,28 +407,6 @@ test "a slip on a line doesn't give it the values that follow its own" with scen
     run = run_command("", input: input)
     expect run.exit_code == 1 and run.stdout == ""
     expect run.stderr.starts_with("decide: line {line_number}: a name runs to the last colon")
-  })
-}
-
-test "the owner's sample of odd but good names gives its whole report" with scenarios {
-  with_tool(() => {
-    expect run_command("", input: golden_text("odd_names.txt"))
-      == CommandResult { stdout: golden_text("odd_names.report") }
-  })
-}
-
-test "the owner's samples of --with give their whole reports" with scenarios {
-  (name, options) = each(
-    ("with_largest", "--with 'Capital League'"),
-    ("with_short_list", "--with west --list 2"),
-    ("with_merged", "--with 'river towns'"),
-    ("with_admitted", "--with 'greens + left'"),
-    ("with_no_list", "--with B --list 0"),
-  )
-
-  with_tool(() => {
-    expect run_command(options, input: golden_text("{name}.txt"))
-      == CommandResult { stdout: golden_text("{name}.report") }
   })
 }
 
@@ -441,6 +463,12 @@ test "--with takes a name that starts with a dash" with scenarios {
   with_tool(() => {
     expect run_command("--with -left", input: "bloc -Left: 1 0 0\nrule R: 1 0 0").stdout
       .ends_with("coalitions with -Left: 1\n  -Left\n")
+  })
+}
+
+test "--help prints the whole help" with scenarios {
+  with_tool(() => {
+    expect run_command("--help") == CommandResult { stdout: golden_text("help") }
   })
 }
 
