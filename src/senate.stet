@@ -15,6 +15,7 @@ import ./pairing { are_below }
 import ./refusal { Problem, Refusal }
 import ./share { Share }
 import ./tallies { Amount, Tallies }
+import ./values { has_digit, parse_needs, parse_weight }
 import ./voting { held_by_all }
 
 const byte_order_mark = "\u{feff}"
@@ -222,42 +223,4 @@ fn could_hide_values(name: Str) -> Bool {
   }
 
   false
-}
-
-fn has_digit(word: Str) -> Bool { word.bytes.any(byte => byte.is_digit()) }
-
-// This takes in mistakes such as 3/2, 66.667% and >51, but not a date such as 1/2/2027.
-fn looks_like_a_share(word: Str) -> Bool {
-  if word.starts_with(">") or word.has('%') { return has_digit(word) }
-  (numerator, some(denominator)) = word.cut('/') else return false
-  is_number(numerator) and is_number(denominator)
-}
-
-fn is_number(word: Str) -> Bool {
-  not word.is_empty() and word.bytes.all(byte => byte.is_digit())
-}
-
-fn parse_weight(values: Str) -> Tallies {
-  [seats, regions, committees] =
-    values.words().map(word => parse_amount(word)) else fail Problem.bad_numbers
-  Tallies { seats, regions, committees }
-}
-
-fn parse_needs(values: Str) -> [Need; 3] {
-  [seats, regions, committees] =
-    values.words().map(word => parse_need(word)) else fail Problem.bad_needs
-  [seats, regions, committees]
-}
-
-fn parse_need(word: Str) -> Need {
-  if is_number(word) { return :number(parse_amount(word)) }
-  if not looks_like_a_share(word) { fail Problem.bad_needs }
-  :share(Box.of(share.parse(word)))
-}
-
-fn parse_amount(word: Str) -> Amount {
-  if looks_like_a_share(word) { fail Problem.misplaced_share }
-  if not is_number(word) { fail Problem.bad_numbers }
-  number = word.parse_digits(10) else fail Problem.huge_number
-  Amount.of(number) else fail Problem.huge_number
 }

@@ -1,9 +1,7 @@
 // A threshold that's given as a share of a tally's total, such as 2/3, 66.67% or >1/2.
-import ./refusal { Problem }
 import ./tallies { Amount }
 
-const max_denominator = 1_000_000
-const hundredths_in_whole = 10_000
+pub const max_denominator = 1_000_000
 
 pub data Share {
   part: Int,
@@ -32,31 +30,4 @@ pub fn Share.threshold(self, total: Amount) -> Int {
   } else {
     total.mul_div(@part, @whole, :ceiling) else never
   }
-}
-
-pub fn parse(word: Str) -> Share {
-  written = word.trim_prefix(">")
-  (part, whole) = if written.strip_suffix("%") is some(percentage) {
-    (parse_hundredths(percentage), hundredths_in_whole)
-  } else {
-    parse_fraction(written)
-  }
-
-  if part > whole { fail Problem.over_the_whole }
-  Share { part, whole, must_exceed: word.starts_with(">"), written }
-}
-
-fn parse_fraction(text: Str) -> (Int, Int) {
-  (above, some(below)) = text.cut('/') else fail Problem.bad_share
-  numerator = above.parse_digits(10) else fail Problem.bad_share
-  denominator = below.parse_digits(10) else fail Problem.bad_denominator
-  if not (1 <= denominator <= max_denominator) { fail Problem.bad_denominator }
-  (numerator, denominator)
-}
-
-fn parse_hundredths(text: Str) -> Int {
-  (units, after_point) = text.cut('.')
-  decimals = after_point else "00"
-  if units.is_empty() or decimals.is_empty() or decimals.size > 2 { fail Problem.bad_share }
-  "{units}{decimals.pad_end(2, '0')}".parse_digits(10) else fail Problem.bad_share
 }

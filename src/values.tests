@@ -1,4 +1,4 @@
-fn threshold_of(word: Str, total: Amount) -> Int { parse(word).threshold(total) }
+fn threshold_of(word: Str, total: Amount) -> Int { parse_share(word).threshold(total) }
 
 const largest_total = (1 << 61) - 1
 
@@ -36,7 +36,7 @@ test "a malformed share, or one that's more than the whole, is refused" {
 
   for (words, problem) in cases {
     for word in words.words() {
-      expect (parse(word).written catch e { e.name }) == problem.name
+      expect (parse_share(word).written catch e { e.name }) == problem.name
     }
   }
 }
