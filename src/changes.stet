@@ -76,12 +76,7 @@ fn Draft.reserve(edit self, name: Str) -> Bool {
 }
 
 fn Draft.find_unchanged(self, name: Str) -> Size {
-  bloc = @positions.get(unicode.name_key(name)) else {
-    // The name may look just like a bloc's. Spaces around it, even tabs, are never the reason.
-    refuse_unprintable(unicode.trim(name))
-    fail Problem.unknown_bloc
-  }
-
+  bloc = @positions.get(unicode.name_key(name)) else fail naming.why_unknown(name)
   if @fates[bloc] is not :unchanged { fail Problem.named_twice }
   bloc
 }

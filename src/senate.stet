@@ -11,11 +11,12 @@ import unicode
 import ./coalitions { max_blocs }
 import ./game { Game }
 import ./listing { as_listed, names_in }
+import ./naming
 import ./pairing { are_below }
 import ./refusal { Problem, Refusal }
 import ./share { Share }
 import ./tallies { Amount, Tallies }
-import ./values { has_digit, parse_needs, parse_weight }
+import ./values { parse_needs, parse_weight }
 import ./voting { held_by_all }
 
 const byte_order_mark = "\u{feff}"
@@ -187,9 +188,7 @@ fn parse_line(bytes: [u8], line_number: Int) -> Entry? {
   keyword = heading.words().first() else fail Problem.unknown_line
   kind = Kind.from_name(keyword) else fail Problem.unknown_line
   name = unicode.trim(heading.trim_prefix(keyword))
-  if name.is_empty() { fail Problem.no_name }
-  if could_hide_values(name) { fail Problem.values_in_name }
-  refuse_unprintable(name)
+  naming.validate(name)
 
   match kind {
     :bloc => :bloc(BlocLine { name, weight: parse_weight(values), line_number })
@@ -204,23 +203,3 @@ fn after_keyword(line: Str, keyword: Str) -> Str? {
 }
 
 fn is_line_break(char: Char) -> Bool { char is '\n'..='\r' | '\u{85}' | '\u{2028}' | '\u{2029}' }
-
-fn refuse_unprintable(name: Str) {
-  for char in name.chars {
-    if char.is_unsafe_to_print() { fail Problem.unprintable(char) }
-  }
-}
-
-// A name runs to its line's last colon. If that colon belongs to a remark or to another entry, the
-// name has taken in the line's own values, which may be mistyped.
-fn could_hide_values(name: Str) -> Bool {
-  if name.cut(':').1 is some(after_colon) and after_colon.has('#') { return true }
-
-  var in_a_row = 0
-  for word in unicode.words(name) {
-    in_a_row = if has_digit(word) { in_a_row + 1 } else { 0 }
-    if in_a_row == 3 { return true }
-  }
-
-  false
-}
