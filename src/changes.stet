@@ -1,13 +1,20 @@
 // Works out a rule's own senate from the changes under it.
-part of senate
+import unicode
+import ./coalitions { max_blocs }
+import ./listing { as_listed }
+import ./naming
+import ./pairing { are_below }
+import ./refusal { Problem, Refusal }
+import ./senate { Senate }
+import ./tallies { Tallies }
 
-type Change =
+pub type Change =
   | set(name: Text, Tallies)
   | admit(name: Text, Tallies)
   | drop(name: Text)
   | merge(members: List<Text>)
 
-type ChangeLine { change: Change, line_number: Int }
+pub data ChangeLine { change: Change, line_number: Int }
 
 // What becomes of a bloc that has a `bloc` line.
 type Fate = unchanged | becomes(name: Text, Tallies) | dropped | joins(earliest: Size)
@@ -24,17 +31,23 @@ type Draft {
   new_names: Set<Text> = Set(),
 }
 
-fn Senate.after_changes(self, positions: Map<Text, Size>, rule: RuleLine) -> Senate {
-  claim if succeeds { result.successors.size == @names.size }
+// A mistake in one change is blamed on its line, and one in the finished senate on the rule's.
+pub fn senate_after(
+  lines: [ChangeLine],
+  start: Senate,
+  positions: Map<Text, Size>,
+  rule_line_number: Int,
+) -> Senate {
+  claim if succeeds { result.successors.size == start.names.size }
 
-  var draft = Draft { start: self, positions, fates: List.filled(@names.size, Fate.unchanged) }
-  for line in rule.changes {
+  var draft = Draft { start, positions, fates: List.filled(start.names.size, Fate.unchanged) }
+  for line in lines {
     draft.apply(line.change) catch problem {
       fail Refusal { problem, line_number: line.line_number }
     }
   }
 
-  draft.finish() catch problem { fail Refusal { problem, line_number: rule.line_number } }
+  draft.finish() catch problem { fail Refusal { problem, line_number: rule_line_number } }
 }
 
 fn Draft.apply(edit self, change: Change) {
@@ -104,9 +117,5 @@ fn Draft.finish(self) -> Senate {
   blocs.extend(@admitted)
   if blocs.is_empty() { fail Problem.nobody_left }
   if blocs.size > max_blocs { fail Problem.too_many_blocs }
-  Senate {
-    names: blocs.map(((name, _)) => name),
-    weights: blocs.map(((_, weight)) => weight),
-    successors,
-  }
+  Senate(blocs.map(((name, _)) => name), blocs.map(((_, weight)) => weight), successors)
 }

@@ -5,12 +5,11 @@
 //     rule current: 51 0 0
 //     rule reform: 55% >1/2 0
 //     set Hill Farmers: 35 2 1
-part changes
-
 import unicode
+import ./changes { Change, ChangeLine }
 import ./coalitions { max_blocs }
 import ./game { Game }
-import ./listing { as_listed, names_in }
+import ./listing { names_in }
 import ./naming
 import ./pairing { are_below }
 import ./refusal { Problem, Refusal }
@@ -30,6 +29,17 @@ pub type Senate {
 }
   claim 1 <= @weights.size <= max_blocs and @names.size == @weights.size
   claim are_below(@successors, @names.size)
+
+pub fn Senate.new(
+  take names: List<Text>,
+  take weights: List<Tallies>,
+  take successors: List<Size?>,
+) -> Senate {
+  proved require 1 <= weights.size <= max_blocs and names.size == weights.size
+  proved require are_below(successors, names.size)
+
+  Senate { names, weights, successors }
+}
 
 // A threshold as a rule's line gives it. The box keeps a file of very many plain rules small.
 pub type Need = number(Amount) | share(Box<Share>)
@@ -150,7 +160,7 @@ fn settle(lines: [RuleLine], start: Frozen<Senate>, positions: Map<Text, Size>) 
     senate = if line.changes.is_empty() {
       start
     } else {
-      Frozen.of(start.after_changes(positions, line))
+      Frozen.of(changes.senate_after(line.changes, start, positions, line.line_number))
     }
 
     rule = Rule(line.name, senate, line.needs)
