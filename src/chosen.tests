@@ -1,3 +1,5 @@
+import ./reading
+
 const proposals = """
   bloc A: 1 0 0
   bloc B: 1 0 0
@@ -17,7 +19,7 @@ const proposals = """
 
 // Returns the name of what stands for the bloc under each rule.
 fn followed(name: Str) -> List<Text>? {
-  rules = senate.parse(proposals) catch _ { panic("the test's input has no mistake") }
+  rules = reading.parse(proposals) catch _ { panic("the test's input has no mistake") }
   chosen = try Chosen(rules, name)
   rules.map(rule => match chosen.scope_in(rule.senate) {
     :with_bloc(bloc) => rule.senate.names[bloc]
@@ -42,7 +44,7 @@ test "a merged bloc is absent where its members are apart, or are merged with an
 
 test "a merged bloc is found by a name that no `bloc` line could have" {
   input = "bloc L: x: 1 0 0\nbloc #3: 1 0 0\nrule now: 1 0 0\nrule pact: 1 0 0\nmerge #3 + L: x"
-  rules = senate.parse(input)
+  rules = reading.parse(input)
   expect Chosen(rules, "L: x + #3")?.scope_in(rules[1].senate) == Scope.with_bloc(0)
 }
 
@@ -50,7 +52,7 @@ test "a name's exact spelling finds its bloc, even where another case doesn't" {
   names: List<Text> = ["Işık", "İzmir", "Kır", "Kir", "Weiß"]
   blocs = names.map(name => "bloc {name}: 1 0 0\n").join("")
   at = each(0..names.size)
-  rules = senate.parse("{blocs}rule now: 1 0 0\nrule next: 1 0 0\ndrop {names[at]}")
+  rules = reading.parse("{blocs}rule now: 1 0 0\nrule next: 1 0 0\ndrop {names[at]}")
   expect rules[1].senate.successors.find_where(successor => successor is none) == at
   expect Chosen(rules, names[at])?.name == names[at]
   expect Chosen(rules, each("IŞIK", "izmir")) is none

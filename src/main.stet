@@ -9,6 +9,7 @@ import ./chosen { Chosen, Scope }
 import ./game { Game }
 import ./minimal { Minimal }
 import ./power { Power }
+import ./reading
 import ./report
 import ./senate { Rule, all_start_from_the_first }
 import ./voting { is_member, wins_with_nobody_to_spare }
@@ -132,7 +133,7 @@ fn main() -> u8 {
     return report_error(2, "{e}")
   }
 
-  rules = senate.parse(input) catch refusal {
+  rules = reading.parse(input) catch refusal {
     place = if refusal.line_number is some(number) { "line {number}: " } else { "" }
     return report_error(1, "{place}{refusal.problem.in_full()}")
   }

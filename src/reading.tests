@@ -1,3 +1,5 @@
+import ./entry { Kind }
+
 fn bloc_lines(count: Size) -> Text { List.filled_by(count, i => "bloc B{i}: 1 1 1\n").join("") }
 
 test "blocs and rules may come in any order, among comments and blank lines" {
