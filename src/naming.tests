@@ -1,61 +1,11 @@
+// A name runs to its line's last colon. These test the rule that limits what it may have, and then
+// the harm that the rule is there to prevent: a line getting the values of a remark.
+import sim
 import ./entry { Kind }
 import ./fixtures { blocs_of }
 import ./reading { parse }
 import ./refusal { Refusal }
 import ./tallies { Tallies }
-
-test "a remark or a second entry after the numbers doesn't take their place" {
-  line =
-    each("bloc A: 5 0 0 # was: 1 0 0", "bloc A: 5 0 0 bloc C: 1 0 0", "rule S: 5 0 0, not: 3 0 0")
-  input = "bloc B: 3 0 0\nrule R: 5 0 0\n{line}"
-  expect parse(input) fails Refusal { problem: :values_in_name, line_number: 3 }
-}
-
-test "a remark after a rule's shares doesn't take their place, even if a share is malformed" {
-  values = each("2/3 0 0", "0 55% 0", "0 0 >1/2", ">50% >1/2 66.67%", "3/2 .5% >1", "0 0 .5%")
-  remark = each(" # was: 1/2 0 0", ", not: 1 0 0", " rule S: 1 0 0")
-  input = "bloc B: 3 0 0\nrule R: {values}{remark}"
-  expect parse(input) fails Refusal { problem: :values_in_name, line_number: 2 }
-}
-
-test "a name may still have what only resembles shares" {
-  name = each("Session: 2026 / 2027", "Plan: 2 > 1", "Up: 5 % 2", "Act: 2/3 or 55%")
-  rules = parse("bloc {name}: 5 0 0\nrule {name}: 3 0 0")
-  expect rules[0].senate.names == [name] and rules[0].name == name
-}
-
-test "three words with digits are refused in a name, even if they aren't values" {
-  name = each("Due: 1/2/2027 10 30", "Act: 1/2 3 4", "Wards 1, 2, 3")
-  expect parse(input_with(each(Kind.all), name)) fails Refusal {
-    problem: :values_in_name,
-    line_number: 4,
-  }
-}
-
-// What a clerk might write after an entry.
-table Extra | text: Str {
-  space     | " "
-  hash      | "#"
-  word      | "was"
-  colon     | ":"
-  number    | " 7"
-  numbers   | ": 1 2 3"
-  entry     | " bloc C: 1 2 3"
-}
-
-test "whatever follows an entry on its line, it's read as written or refused" (
-  extras: List<Extra>,
-  seats: u16,
-) {
-  name = each("A", "Article 5:2", "Plan B: 2027 or 2028", "#1")
-  after = extras.first_items(4).map(extra => "{extra.text}").join("")
-  rules = parse("rule R: 1 1 1\nbloc {name}: {seats} 0 4{after}") catch refusal {
-    expect refusal.line_number == 2 and not after.is_blank()
-    return
-  }
-
-  expect rules[0].senate.names == [name] and rules[0].senate.weights == [Tallies(seats, 0, 4)]
-}
 
 table Space | text: Str {
   plain     | " "
@@ -64,41 +14,6 @@ table Space | text: Str {
   thin      | "\u{2009}"
   narrow    | "\u{202f}"
   east      | "\u{3000}"
-}
-
-// A value as a clerk might type it in one word, rightly or not.
-table Typed | text: Str {
-  number    | "1200"
-  grouped   | "1,200"
-  negative  | "-5"
-  letter_o  | "12O0"
-  share     | ">1/2"
-  decimal   | "66,7%"
-}
-
-// Line 4 is of this kind. A `set` has the bloc that it names on the next line.
-fn input_with(kind: Kind, name: Str) -> Text {
-  later = if kind is :set { "bloc {name}: 1 1 1" } else { "" }
-  "bloc Z: 1 1 1\nrule Y: 1 1 1\nrule Z: 1 1 1\n{kind.name} {name}: 7 8 9\n{later}"
-}
-
-test "however its three values are typed, a line never gets those of what follows it" (
-  kind: Kind,
-  values: [(Space, Typed); 3],
-) {
-  colon = each(":", ";", "")
-  typed = values.map(((space, value)) => "{space.text}{value.text}").join("")
-  rest = each("  # was", ", not", "  bloc West")
-  expect parse(input_with(kind, "North{colon}{typed}{rest}")) fails Refusal { line_number: 4, .. }
-}
-
-test "however few values follow its colon, a line never gets those of a # remark" (
-  kind: Kind,
-  values: [(Space, Typed); 2],
-) {
-  typed = values.first_items(each(0..=2)).map(((space, value)) => "{space.text}{value.text}")
-  name = "North:{typed.join("")}{each("#", "  # was")}"
-  expect parse(input_with(kind, name)) fails Refusal { line_number: 4, .. }
 }
 
 table Word | text: Str | has_digit: Bool = false {
@@ -112,7 +27,30 @@ table Word | text: Str | has_digit: Bool = false {
   numbered | "#3"      | true
 }
 
-test "a name is refused just if it breaks the owner's rule, and is otherwise read as written" (
+// Line 4 is of this kind. A `set` has the bloc that it names on the next line.
+fn input_with(kind: Kind, name: Str, values: Str) -> Text {
+  later = if kind is :set { "bloc {name}: 1 1 1" } else { "" }
+  "bloc Z: 1 1 1\nrule Y: 1 1 1\nrule Z: 1 1 1\n{kind.name} {name}: {values}\n{later}"
+}
+
+fn expect_refused(kind: Kind, name: Str, values: Str = "7 8 9") {
+  expect parse(input_with(kind, name, values)) fails Refusal {
+    problem: :values_in_name,
+    line_number: 4,
+  }
+}
+
+test "a name may have a colon and numbers, if no three words in a row have digits" {
+  name = each("Session: 2026 / 2027", "Plan: 2 > 1", "Up: 5 % 2", "Act: 2/3 or 55%")
+  rules = parse("bloc {name}: 5 0 0\nrule {name}: 3 0 0")
+  expect rules[0].senate.names == [name] and rules[0].name == name
+}
+
+test "three words with digits are refused in a name, even if they aren't values" {
+  expect_refused(each(Kind.all), each("Due: 1/2/2027 10 30", "Act: 1/2 3 4", "Wards 1, 2, 3"))
+}
+
+test "a name is refused just if it breaks the rule for names, and is otherwise read as written" (
   kind: Kind,
   drawn: [(Word, Space); 5],
 ) {
@@ -131,14 +69,52 @@ test "a name is refused just if it breaks the owner's rule, and is otherwise rea
   }
 
   if breaks_the_rule {
-    expect parse(input_with(kind, name)) fails Refusal { line_number: 4, .. }
+    expect_refused(kind, name)
     return
   }
 
-  rules = parse(input_with(kind, name))
+  rules = parse(input_with(kind, name, "7 8 9"))
   if kind is :rule {
     expect rules[2].name == name and rules[2].thresholds == Tallies(7, 8, 9)
   } else {
     expect blocs_of(rules[1]) == ["Z: 1 1 1", "{name}: 7 8 9"]
   }
+}
+
+test "a remark or a second entry doesn't take the place of a line's numbers or shares" {
+  own = each("5 0 0", "2/3 0 0", "0 55% 0", "0 0 >1/2", ">50% >1/2 66.67%", "3/2 .5% >1", "0 0 .5%")
+  remark = each(" # was", ", not", " bloc C", " rule S")
+  expect_refused(each(Kind.all), "A: {own}{remark}", values: each("1 0 0", "3 0 0", "1/2 0 0"))
+}
+
+test "however its values are mistyped, a line never gets those of what follows it" (
+  kind: Kind,
+  spaces: [Space; 3],
+) {
+  slips = ["1200", "1,200", "-5", "12O0", ">1/2", "66,7%"]
+  typed = spaces.map(space => "{space.text}{sim.one_of(slips)}")
+  for colon in [":", ";", ""] {
+    for remark in ["  # was", ", not", "  bloc West"] {
+      expect_refused(kind, "North{colon}{typed.join("")}{remark}")
+    }
+  }
+
+  // With fewer than three values, it takes the colon and a # to tell a remark from a name.
+  for count in 0..3 {
+    for remark in ["#", "  # was"] {
+      expect_refused(kind, "North:{typed[..count].join("")}{remark}")
+    }
+  }
+}
+
+test "whatever follows an entry on its line, it's read as written or refused" (seats: u16) {
+  name = each("A", "Article 5:2", "Plan B: 2027 or 2028", "#1")
+  extras = [" ", "#", "was", ":", " 7", ": 1 2 3", " bloc C: 1 2 3"]
+  after = List.filled_by(each(0..=4), _ => "{sim.one_of(extras)}").join("")
+  rules = parse("rule R: 1 1 1\nbloc {name}: {seats} 0 4{after}") catch refusal {
+    expect refusal.line_number == 2 and not after.is_blank()
+    return
+  }
+
+  expect rules[0].senate.names == [name] and rules[0].senate.weights == [Tallies(seats, 0, 4)]
 }
