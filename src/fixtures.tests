@@ -1,5 +1,11 @@
 // What the tests of several modules share. The slow model is kept apart, in model.tests.
+import ./game { Game }
+import ./model { Vote }
 import ./senate { Rule }
+
+pub fn game_of(vote: Vote) -> Game {
+  Game(vote.weights, vote.thresholds) else panic("the test's numbers fit")
+}
 
 pub fn bloc_lines(count: Size) -> Text { List.filled_by(count, i => "bloc B{i}: 1 1 1\n").join("") }
 
@@ -13,4 +19,15 @@ pub fn blocs_of(rule: Rule) -> List<Text> {
     weight = rule.senate.weights[bloc]
     "{rule.senate.names[bloc]}: {weight.seats} {weight.regions} {weight.committees}"
   })
+}
+
+// Pieces of names, which look like a list's own marks.
+pub table Piece | text: Str {
+  letter        | "a"
+  accented      | "é"
+  space         | " "
+  plus          | "+"
+  joint         | " + "
+  quote         | `"`
+  nobody        | "(no blocs at all)"
 }

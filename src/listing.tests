@@ -1,3 +1,5 @@
+import ./fixtures { Piece }
+
 test "names are read with or without their quotes" {
   cases: List<(Text, List<Text>)> = [
     ("", []),
@@ -25,15 +27,6 @@ test "a stray plus or quote is refused" {
     `A + "B""`,
   )
   expect names_in(list) is none
-}
-
-table Piece | text: Str {
-  letter    | "é"
-  space     | " "
-  plus      | "+"
-  joint     | " + "
-  quote     | `"`
-  nobody    | "(no blocs at all)"
 }
 
 test "whatever the blocs are called, their list reads back as their names" (

@@ -1,5 +1,6 @@
 // These tests run the real main on a simulated machine.
 import server/scenarios { CommandResult, run_command, start_command }
+import ./fixtures { Piece }
 import ./model { BlocCount, Scale, Vote, decisive_count, minimal_coalitions, random_vote }
 
 const council = """
@@ -159,7 +160,7 @@ test "the printed counts, verdicts and coalitions are the model's" (
   scale: Scale,
   seed: u64,
 ) with scenarios {
-  if bloc_count == 0 { return }  // That's refused, as the next test shows.
+  if bloc_count == 0 { return }  // An input with no blocs is refused.
   vote = random_vote(bloc_count, scale, seed)
   outcomes = vote.outcomes()
   with_tool(() => {
@@ -185,16 +186,6 @@ test "a bloc whose name has a plus isn't listed as if it were two" with scenario
     expect run_command("", input: input).stdout.lines().last_items(3)
       == ["Minimal winning coalitions: 2", "  Greens", `  "Greens + Left"`]
   })
-}
-
-// Pieces of names, which look like the list's own marks.
-table Piece | text: Str {
-  letter    | "a"
-  space     | " "
-  plus      | "+"
-  joint     | " + "
-  quote     | `"`
-  nobody    | "(no blocs at all)"
 }
 
 // Reads a line of the list as README.md says to.

@@ -1,8 +1,9 @@
+import ./fixtures { game_of }
 import ./model { BlocCount, Scale, Vote, minimal_coalitions, random_vote, those_with }
 import ./tallies { Tallies }
 
 fn minimal_of(vote: Vote, list_size: Size, member: Size? = none) -> Minimal {
-  find(Game(vote.weights, vote.thresholds) else panic("the test's numbers fit"), member, list_size)
+  find(game_of(vote), member, list_size)
 }
 
 fn start_of(coalitions: [Int], list_size: Size) -> Minimal {
@@ -35,7 +36,7 @@ test "they are the model's when the search has many levels" (
 ) {
   vote = random_vote(10, scale, seed)
   expected = minimal_coalitions(vote.outcomes(), 10)
-  game = Game(vote.weights, vote.thresholds) else panic("the test's numbers fit")
+  game = game_of(vote)
   expect search(game, none, list_size, tail_size) == start_of(expected, list_size)
   for bloc in 0..10 {
     expect search(game, bloc, list_size, tail_size)

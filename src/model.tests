@@ -53,7 +53,8 @@ pub fn those_with(coalitions: [Int], bloc: Int) -> List<Int> {
   coalitions.filter(members => (members >> bloc) & 1 == 1)
 }
 
-// Ten blocs are enough for four of them to walk.
+// The model tries every coalition, so these senates are small. They have inner and lane blocs but
+// no outer ones, and a test that needs those asks for a larger senate.
 pub type BlocCount = Int where 0 <= it <= 10
 
 // Small weights make ties and twins common, and large ones fill the word.

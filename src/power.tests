@@ -1,9 +1,8 @@
+import ./fixtures { game_of }
 import ./model { BlocCount, Scale, Vote, decisive_count, random_vote }
 import ./tallies { Tallies }
 
-fn power_of(vote: Vote) -> Power {
-  measure(Game(vote.weights, vote.thresholds) else panic("the test's numbers fit"))
-}
+fn power_of(vote: Vote) -> Power { measure(game_of(vote)) }
 
 fn by_seats(threshold: Int, seats: [Int]) -> Power {
   weights = seats.map(count => Tallies(count, 0, 0))

@@ -1,8 +1,7 @@
+import ./fixtures { game_of }
 import ./model { Scale, Vote, random_vote }
 
-fn course_of(vote: Vote) -> Course {
-  Course(Game(vote.weights, vote.thresholds) else panic("the test's numbers fit"))
-}
+fn course_of(vote: Vote) -> Course { Course(game_of(vote)) }
 
 // The coalition that has the blocs in these places.
 fn Course.coalition(self, places: Int) -> Int {
