@@ -1,4 +1,10 @@
-// Follows the bloc that --with names through each rule's senate.
+// Follows the bloc that --with names through each rule's senate. It takes three shapes:
+//
+// - `Chosen?` is for the whole run, and is none without --with. It can't be just a position, since
+//   a rule's changes may move the bloc, merge it or leave it out.
+// - `Scope` is what that comes to under one rule. The list's heading has a form for each case.
+// - `member: Size?` is the position that minimal.stet searches from. It has no case for an absent
+//   bloc, which needs no search, so the search and its proofs know nothing of names or changes.
 import unicode
 import ./senate { Rule, Senate }
 import ./voting { count_minimal }
@@ -12,7 +18,10 @@ pub type Chosen {
 }
 
 // Which of a rule's minimal winning coalitions are counted and listed.
-pub type Scope = all | with_bloc(Size) | absent(name: Text)
+pub type Scope =
+  | all                 // There's no --with.
+  | with_bloc(Size)     // The bloc, or the one that it was merged into, is at this position.
+  | absent(name: Text)  // This rule's senate lacks it.
 
 pub spec fn Scope.count(self, rule: Rule) -> Int {
   match self {

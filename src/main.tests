@@ -2,6 +2,7 @@
 import server/scenarios { CommandResult, run_command, start_command }
 import ./fixtures { Piece }
 import ./model { BlocCount, Scale, Vote, decisive_count, minimal_coalitions, random_vote }
+import ./printing { max_batch_listed, max_batch_rules }
 
 const council = """
   bloc North: 4 1 0
