@@ -30,7 +30,7 @@ pub table Problem      | message: Str {
 }
 
 // A character that's at fault can't be seen, so it's given by its code.
-pub fn Problem.in_full(self) -> Text {
+fn Problem.in_full(self) -> Text {
   match self {
     :odd_line_break(char) | :unprintable(char) => "{@message} (U+{Int(char).hex(4).upper_ascii()})"
     else => @message
@@ -39,3 +39,8 @@ pub fn Problem.in_full(self) -> Text {
 
 // The line number is none if the problem is something that's missing from the whole input.
 pub data Refusal { problem: Problem, line_number: Int? }
+
+pub fn Refusal.message(self) -> Text {
+  place = if @line_number is some(number) { "line {number}: " } else { "" }
+  "{place}{@problem.in_full()}"
+}
