@@ -8,17 +8,13 @@ To try other senates by hand, pass a seed.
 """
 import functools
 import itertools
-import os
 import random
-import subprocess
 import sys
 from collections import Counter
-from decimal import ROUND_HALF_UP, Decimal
 from fractions import Fraction
 
-# The most seats, regions and committees for a bloc. Small ones make ties, and large ones fill
-# the word.
-SCALES = [(2, 1, 1), (9, 9, 9), (30, 4, 3), (100, 40, 30), (10**9, 400, 20)]
+from figures import comparison_row, percent
+from support import SCALES, as_input, cells, random_blocs, report_on
 
 
 def subset_sums(amounts):
@@ -67,13 +63,6 @@ def decisive_counts(rows, row_blocs):
     return counts[::-1]
 
 
-def percent(part, whole):
-    rounded = (Decimal(100 * part) / whole).quantize(Decimal("0.01"), ROUND_HALF_UP)
-    if rounded in (0, 100) and 0 < part < whole:
-        return "<0.01%" if rounded == 0 else ">99.99%"
-    return f"{rounded}%"
-
-
 def power_table(blocs, decisive):
     table = []
     for i, (bloc, count) in enumerate(zip(blocs, decisive)):
@@ -115,11 +104,6 @@ def in_order(rows, row_blocs, bloc_count):
             yield "  " + (" + ".join(names) or "(no blocs at all)")
 
 
-def as_input(blocs, rules):
-    senate = "".join("rule R%d: %d %d %d\n" % (i, *rule) for i, rule in enumerate(rules))
-    return senate + "".join("bloc %d: %d %d %d\n" % (i, *bloc) for i, bloc in enumerate(blocs))
-
-
 def in_words(thresholds):
     nouns = ("seat", "region", "committee")
     counted = (f"{n:,} {noun}{'s' * (n != 1)}" for n, noun in zip(thresholds, nouns))
@@ -140,11 +124,8 @@ def check(blocs, thresholds):
 
         # The shorter the list, the more the search prunes, and relies on remembered counts.
         for listed in (0, 1, 10, 3000):
-            command = [os.environ["PROGRAM"], "--list", str(listed), *options]
-            case = f"{' '.join(command[1:])}\n{senate}"
-            run = subprocess.run(command, input=senate, capture_output=True, text=True)
-            assert (run.returncode, run.stderr) == (0, ""), run.stderr + case
-            lines = run.stdout.splitlines()
+            case = f"--list {listed} {' '.join(options)}\n{senate}"
+            lines = report_on(senate, "--list", listed, *options).splitlines()
             heading, *coalitions = lines[5 + len(blocs):]
             note = f" (the first {listed:,}, smallest first)" if 0 < listed < count else ""
             assert [*lines[:2], heading] == [
@@ -159,10 +140,6 @@ def check(blocs, thresholds):
     for bloc in {blocs.index(min(blocs)), blocs.index(max(blocs)), len(blocs) // 2}:
         rows = rows_with(minimal, row_blocs, len(blocs) - 1 - bloc)
         check_lists(rows, ["--with", str(bloc)], f" with {bloc}")
-
-
-def random_blocs(rng, bloc_count, scale):
-    return [tuple(rng.randint(0, most) for most in scale) for _ in range(bloc_count)]
 
 
 def random_rule(rng, blocs):
@@ -183,29 +160,20 @@ def shares_of_power(blocs, thresholds):
     return [Fraction(count, sum(decisive) or 1) for count in decisive]
 
 
-def comparison_row(bloc, before, after):
-    cells = [percent(*its.as_integer_ratio()) if its else "powerless" for its in (before, after)]
-    points = percent(*abs(after - before).as_integer_ratio()).rstrip("%")
-    shift = ["none"] if after == before else ["up" if after > before else "down", points]
-    return [str(bloc), *cells, *shift]
-
-
 def check_shifts(rng, bloc_count, scale):
     blocs = random_blocs(rng, bloc_count, scale)
     first = random_rule(rng, blocs)
     # One more seat shifts power very little, and needing nothing takes it all away.
     later = [random_rule(rng, blocs), (first[0] + 1, *first[1:]), first, (0, 0, 0)]
     senate = as_input(blocs, [first, *later])
-    command = [os.environ["PROGRAM"]]
-    run = subprocess.run(command, input=senate, capture_output=True, text=True, check=True)
 
     before = shares_of_power(blocs, first)
-    comparisons = run.stdout.split("\nHow power shifts ")[1:]
+    comparisons = report_on(senate).split("\nHow power shifts ")[1:]
     for number, (rule, comparison) in enumerate(zip(later, comparisons, strict=True), start=1):
         lines = comparison.splitlines()
         rows = map(comparison_row, itertools.count(), before, shares_of_power(blocs, rule))
         assert lines[0] == f'from "R0" to "R{number}":', senate
-        assert [line.split() for line in lines[3:]] == list(rows), f"R{number}\n{senate}"
+        assert [cells(line) for line in lines[3:]] == list(rows), f"R{number}\n{senate}"
 
 
 def extreme_amounts(rng, bloc_count, bits):
@@ -234,13 +202,12 @@ def check_extreme(rng, bloc_count):
     check(list(zip(*tallies)), tuple(thresholds))
 
 
-if __name__ == "__main__":
-    rng = random.Random(int(sys.argv[1]) if len(sys.argv) > 1 else 1)
-    for bloc_count, scale in itertools.product(range(14, 27), SCALES):
-        check_random(rng, bloc_count, scale)
-    for bloc_count, scale in zip((27, 30, 28, 29, 30), SCALES):
-        check_random(rng, bloc_count, scale)
-    for bloc_count in list(range(2, 21)) * 15 + [24, 27]:
-        check_extreme(rng, bloc_count)
-    for bloc_count, scale in itertools.product(range(2, 23, 2), SCALES):
-        check_shifts(rng, bloc_count, scale)
+rng = random.Random(int(sys.argv[1]) if len(sys.argv) > 1 else 1)
+for bloc_count, scale in itertools.product(range(14, 27), SCALES):
+    check_random(rng, bloc_count, scale)
+for bloc_count, scale in zip((27, 30, 28, 29, 30), SCALES):
+    check_random(rng, bloc_count, scale)
+for bloc_count in list(range(2, 21)) * 15 + [24, 27]:
+    check_extreme(rng, bloc_count)
+for bloc_count, scale in itertools.product(range(2, 23, 2), SCALES):
+    check_shifts(rng, bloc_count, scale)

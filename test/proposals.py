@@ -7,17 +7,17 @@ every_coalition.py checks. The comparisons are worked out from the counts in tho
 bloc from each table is followed by --with. To try other files by hand, pass a seed.
 """
 import math
-import os
 import random
 import re
-import subprocess
 import sys
 from dataclasses import dataclass
 from fractions import Fraction
 
-from every_coalition import SCALES, percent, random_blocs
+from figures import comparison_row
+from support import SCALES, cells, entry, random_blocs, report_on, run
 
 NAMES = ["B%d", "Ré %d", "Act %d: 2", "%d+", "Left + %d", '"%d"', 'The "%d', "drop %d", "#%d"]
+SHORT_LISTS = ("--list", 5)
 LIST = re.compile("^Minimal winning coalitions.*\n(  .*\n)*", re.MULTILINE)
 
 
@@ -26,15 +26,6 @@ class Row:
     name: str
     weight: tuple | None  # None if it's dropped.
     members: list  # The positions of its `bloc` lines.
-
-
-def run(lines, *options):
-    command = [os.environ["PROGRAM"], "--list", "5", *options]
-    return subprocess.run(command, input="\n".join(lines), capture_output=True, encoding="utf-8")
-
-
-def entry(keyword, name, values):
-    return f"{keyword} {name}: {' '.join(map(str, values))}"
 
 
 def listed(name):
@@ -86,15 +77,12 @@ def random_need(rng, total):
     return ">" + written, math.floor(exact) + 1, f" (more than {written} of {total:,})"
 
 
-def cells(line):
-    return re.split("  +", line)
-
-
 def run_alone(name, blocs, thresholds, *options):
     # A merged name may have a # after a colon, but a `bloc` line's can't. So @ stands in for #.
     lines = [entry("bloc", row.name.replace("#", "@"), row.weight) for row in blocs]
     options = [option.replace("#", "@") for option in options]
-    return run([*lines, entry("rule", name, thresholds)], *options).stdout.replace("@", "#")
+    senate = "\n".join([*lines, entry("rule", name, thresholds)])
+    return report_on(senate, *SHORT_LISTS, *options).replace("@", "#")
 
 
 def report_alone(name, blocs, thresholds, notes):
@@ -107,19 +95,7 @@ def report_alone(name, blocs, thresholds, notes):
     return "\n".join([heading, *rest]), powers
 
 
-def comparison_row(name, before, after):
-    def shown(power):
-        if power is None:
-            return "absent"
-        return percent(*power.as_integer_ratio()) if power else "powerless"
-
-    gain = Fraction((after or 0) - (before or 0))
-    points = percent(*abs(gain).as_integer_ratio()).rstrip("%")
-    shift = "none" if gain == 0 else f"{'up' if gain > 0 else 'down'} {points}"
-    return [name, shown(before), shown(after), shift]
-
-
-def check_with(lines, plain_report, rules, chosen):
+def check_with(senate, plain_report, rules, chosen):
     """The report has to be the plain one, with each list that of the rule's senate alone."""
     def stands_for_it(row):
         has_a_bloc_line = len(chosen.members) == 1
@@ -133,9 +109,8 @@ def check_with(lines, plain_report, rules, chosen):
         else:
             lists.append(f"Minimal winning coalitions with {listed(chosen.name)}: absent\n")
 
-    result = run(lines, "--with", chosen.name.swapcase())
-    expected = LIST.sub(lambda _: lists.pop(0), plain_report)
-    assert (result.returncode, result.stdout) == (0, expected), "\n".join([chosen.name, *lines])
+    printed = report_on(senate, *SHORT_LISTS, "--with", chosen.name.swapcase())
+    assert printed == LIST.sub(lambda _: lists.pop(0), plain_report), f"{chosen.name}\n{senate}"
 
 
 def check(rng, bloc_count, scale):
@@ -172,14 +147,15 @@ def check(rng, bloc_count, scale):
     for place, row in reversed(list(zip(places, start))):
         lines.insert(place, entry("bloc", row.name, row.weight))
 
-    result, senate = run(lines), "\n".join(lines)
+    senate = "\n".join(lines)
     if refused:
-        assert (result.returncode, result.stdout) == (1, ""), senate
-        assert result.stderr.startswith(f"decide: line {lines.index(refused) + 1}: "), senate
+        code, output, message = run(senate, *SHORT_LISTS)
+        assert (code, output) == (1, ""), senate
+        assert message.startswith(f"decide: line {lines.index(refused) + 1}: "), senate
         return False
 
-    assert (result.returncode, result.stderr) == (0, ""), result.stderr + senate
-    tables, *printed = result.stdout.split("\nHow power shifts ")
+    output = report_on(senate, *SHORT_LISTS)
+    tables, *printed = output.split("\nHow power shifts ")
     assert tables == "\n".join(reports), senate
     for number, (text, rows) in enumerate(zip(printed, comparisons, strict=True), start=1):
         assert text.startswith(f'from "R0" to "R{number}":\n'), senate
@@ -188,7 +164,7 @@ def check(rng, bloc_count, scale):
     # A generator of its own keeps the files the same, whichever blocs are followed.
     picker = random.Random(senate)
     for blocs, _ in rules:
-        check_with(lines, result.stdout, rules, picker.choice(blocs))
+        check_with(senate, output, rules, picker.choice(blocs))
     return True
 
 

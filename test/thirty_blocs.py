@@ -6,10 +6,10 @@ many of each kind a coalition has.
 """
 import itertools
 import math
-import os
 import random
-import subprocess
 import time
+
+from support import as_input, report_on
 
 LISTED = 1000
 LEAST_COALITIONS_PER_SECOND = 50_000_000
@@ -50,17 +50,15 @@ def check(title, kinds, thresholds):
     blocs = [kind for kind, size in kinds.items() for _ in range(size)]
     assert len(blocs) == 30
     random.Random(1).shuffle(blocs)
-    senate = "rule R: %d %d %d\n" % thresholds
-    senate += "".join("bloc %d: %d %d %d\n" % (i, *bloc) for i, bloc in enumerate(blocs))
+    senate = as_input(blocs, [thresholds])
 
     start = time.monotonic()
-    command = [os.environ["PROGRAM"], "--list", str(LISTED)]
-    run = subprocess.run(command, input=senate, capture_output=True, text=True, check=True)
+    report = report_on(senate, "--list", LISTED)
     rate = 2**30 / (time.monotonic() - start)
     print(f"{title}: {rate / 1e6:,.0f} million coalitions a second")
     assert rate >= LEAST_COALITIONS_PER_SECOND
 
-    lines = [line.split() for line in run.stdout.splitlines()]
+    lines = [line.split() for line in report.splitlines()]
     winning, minimal, decisive = expected_counts(kinds, thresholds)
     assert number(lines[1][2]) == winning
     for bloc, cells in zip(blocs, lines[4:34]):

@@ -5,13 +5,10 @@ The blocs are too varied for binomials, and too many for the slow model. So the 
 those of the program's first version, which tested every coalition on its full tallies.
 """
 import hashlib
-import os
-import pathlib
 import re
-import subprocess
 import time
 
-SENATE = pathlib.Path(__file__).parent.parent / "examples" / "thirty.txt"
+from support import THIRTY, report_on
 
 # For each rule, the number of winning coalitions and of minimal ones.
 COUNTS = [
@@ -37,11 +34,9 @@ DIGESTS = {
 
 for listed, digest in DIGESTS.items():
     start = time.monotonic()
-    command = [os.environ["PROGRAM"], "--list", str(listed)]
-    run = subprocess.run(command, input=SENATE.read_bytes(), capture_output=True, check=True)
-    report = run.stdout
+    report = report_on(THIRTY, "--list", listed)
     print(f"--list {listed}: {time.monotonic() - start:.3f} s")
 
-    counts = [int(n.replace(b",", b"")) for n in re.findall(rb"coalitions: ([\d,]+)", report)]
+    counts = [int(n.replace(",", "")) for n in re.findall(r"coalitions: ([\d,]+)", report)]
     assert list(zip(counts[::2], counts[1::2])) == COUNTS
-    assert hashlib.sha256(report).hexdigest() == digest
+    assert hashlib.sha256(report.encode()).hexdigest() == digest
