@@ -115,7 +115,7 @@ pub inline fn Layout.reached(self, word: u64) -> TallySet {
 }
 
 // Returns all the bits of these tallies' fields, with their guards.
-pub fn Layout.field_bits(self, chosen: TallySet) -> u64 {
+pub fn Layout.field_mask(self, chosen: TallySet) -> u64 {
   var bits: u64 = 0
   for tally in 0..3 {
     (at, width) = @field(tally)
@@ -228,7 +228,7 @@ pub proof fn a_guard_means_no_shortfall(layout: Layout, word: u64, other: u64, t
 
 // Filling a field gives it more to spare than any bloc has, and leaves the others alone.
 pub proof fn filling_settles_a_field(layout: Layout, word: u64, chosen: TallySet, tally: Tally) {
-  spec filled = layout.shortfall(word | layout.field_bits(chosen), tally)
+  spec filled = layout.shortfall(word | layout.field_mask(chosen), tally)
   claim if is_member(chosen, tally) {
     filled == -layout.most().at(tally)
   } else {
@@ -237,9 +237,9 @@ pub proof fn filling_settles_a_field(layout: Layout, word: u64, chosen: TallySet
 
   (at, width) = layout.field(tally)
   fields_are_apart(layout, chosen, tally)
-  prove field_in(word | layout.field_bits(chosen), at, width)
+  prove field_in(word | layout.field_mask(chosen), at, width)
       == if is_member(chosen, tally) { (2 << width) - 1 } else { field_in(word, at, width) } by {
-    filling_a_field(word, layout.field_bits(chosen), at, width)
+    filling_a_field(word, layout.field_mask(chosen), at, width)
   }
 }
 

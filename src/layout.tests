@@ -29,7 +29,7 @@ test "a word shows how far each tally is from its threshold" {
   word = layout.empty_word(thresholds) + layout.pack(Tallies(1, 7, 0))
   expect List.filled_by(3, tally => layout.shortfall(word, tally)) == [50, -3, 0]
   expect layout.reached(word) == 0b110
-  expect layout.field_bits(0b101) == 0b1111_0000_11111111
+  expect layout.field_mask(0b101) == 0b1111_0000_11111111
 }
 
 test "the fields can fill the whole word, and no more" {

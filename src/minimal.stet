@@ -2,7 +2,7 @@
 //
 // The search decides on one bloc at a time, from the largest down. It turns back when the members
 // already win, or can't win even with all the blocs that are left. The last few blocs are tried in
-// every combination at once (tail.stet). Many different choices leave the same problem for the
+// every combination at once (tail.stet). Many different choices leave the same work for the
 // remaining blocs, so it remembers recent counts.
 //
 // If only one bloc's coalitions are wanted, that bloc comes first, and has joined from the start.
@@ -94,7 +94,7 @@ type Partial {
   members: Coalition,
   word: u64,
   // If the finished coalition can spare any of these members, it can spare one of the watched ones
-  // or a later one.
+  // or a later one. They're given by their levels, and `member_at` below is one of those.
   watched: Levels,
   // The tallies that would still be reached if any one watched member left. They no longer matter.
   settled: TallySet,
@@ -102,24 +102,24 @@ type Partial {
 
 // All that a count depends on: the unsettled tallies, the watched members and the level, which is
 // the highest bit.
-type Problem { word: u64, watched: Levels }
+type MemoKey { word: u64, watched: Levels }
 
 type Memo { word: u64, watched: Levels, count: u32 }
 
 type Search {
   layout: Layout,
   guards: u64,
-  field_bits: [u64; 8],
+  field_masks: [u64; 8],
   levels: List<Level>,
   tail_level: Int,
   tail: Tail,
-  // A problem has one slot here, and takes it from any other. The size is a power of two.
+  // A key has one slot here, and takes it from any other. The size is a power of two.
   memos: List<Memo>,
   shortlist: Shortlist,
   plan: ProofOnly<Plan>,
 }
   claim @layout == @plan.game.layout and @guards == @plan.game.guards
-  claim every chosen in 0..8 { @field_bits[chosen] == @layout.field_bits(chosen) }
+  claim every chosen in 0..8 { @field_masks[chosen] == @layout.field_mask(chosen) }
   claim @levels.size == @plan.order.size
     and every at, level in @levels { level.is_for(@plan.game, @plan.order, at) }
   claim 0 <= @tail_level <= @plan.order.size
@@ -178,12 +178,12 @@ fn Search.new(game: Game, member: Size?, list_size: Size, tail_size: Size) -> Se
 
   // The tail tries its blocs both in and out, so it can't have the member.
   tail_level = max(order.size - tail_size, if member is none { 0 } else { 1 })
-  var field_bits = [u64(0); 8]
-  for chosen in 0..8 { field_bits[chosen] = game.layout.field_bits(chosen) }
+  var field_masks = [u64(0); 8]
+  for chosen in 0..8 { field_masks[chosen] = game.layout.field_mask(chosen) }
   Search {
     layout: game.layout,
     guards: game.guards,
-    field_bits,
+    field_masks,
     levels: levels.in_order(game, order),
     tail_level,
     tail: Tail(game, order[tail_level..]),
@@ -221,16 +221,16 @@ simd fn Search.count_from(edit self, at: Int, before: Partial) -> u32 {
   }
 
   partial = @simplified(at, before)
-  problem = Problem {
-    word: partial.word | @field_bits[partial.settled],
+  key = MemoKey {
+    word: partial.word | @field_masks[partial.settled],
     watched: partial.watched | (u32(1) << at),
   }
 
-  proof a_problem_has_its_partials_count(@plan, at, partial, problem)
-  slot = problem.hash() & (@memos.size - 1)
+  proof a_key_has_its_partials_count(@plan, at, partial, key)
+  slot = key.hash() & (@memos.size - 1)
   memo = @memos[slot]
   may_list = @may_list(at, partial)
-  is_remembered = memo.word == problem.word and memo.watched == problem.watched
+  is_remembered = memo.word == key.word and memo.watched == key.watched
 
   // A count of 0 leaves nothing to list. That matters most for a member whose list never fills.
   if is_remembered and (not may_list or memo.count == 0) {
@@ -262,11 +262,11 @@ simd fn Search.count_from(edit self, at: Int, before: Partial) -> u32 {
     with_bloc + without_bloc
   }
 
-  @memos[slot] = Memo { word: problem.word, watched: problem.watched, count }
+  @memos[slot] = Memo { word: key.word, watched: key.watched, count }
   count
 }
 
-inline fn Problem.hash(self) -> Int {
+inline fn MemoKey.hash(self) -> Int {
   Int(
     (((@word *% 0x9e37_79b9_7f4a_7c15) ^ @watched) *% 0xd6e8_feb8_6659_fd93) >> (64 - max_memo_bits)
   )
@@ -307,29 +307,29 @@ inline fn Search.simplified(self, at: Int, partial: Partial) -> Partial {
     }
 
     spec (was_watched, was_untested) = (watched, untested)
-    member = untested.bit_width() - 1
-    prove is_member(untested, member) and is_member(watched | untested, member) by bits
+    member_at = untested.bit_width() - 1
+    prove is_member(untested, member_at) and is_member(watched | untested, member_at) by bits
     proof word_without_a_member_is_true(
       @plan,
       at,
       partial,
-      member,
-      @levels[member],
+      member_at,
+      @levels[member_at],
       @plan.undecided(at),
     )
-    untested &= ~@levels[member].at_least_as_strong[partial.settled]
+    untested &= ~@levels[member_at].at_least_as_strong[partial.settled]
 
     // If the others can't win without it even with all of the undecided, it's never spare.
-    left_behind = partial.word - @levels[member].weight
+    left_behind = partial.word - @levels[member_at].weight
     if is_winning(left_behind + level.undecided_weight, @guards) {
-      watched |= u32(1) << member
+      watched |= u32(1) << member_at
       proof guards_show_what_is_reached(
         @plan,
         left_behind,
         @layout.shortfalls(left_behind),
         reached_by_all,
       )
-      proof one_is_added(was_watched, member)
+      proof one_is_added(was_watched, member_at)
       reached_by_all &= left_behind
     }
 
@@ -337,8 +337,8 @@ inline fn Search.simplified(self, at: Int, partial: Partial) -> Partial {
       @plan,
       at,
       partial,
-      member,
-      @levels[member],
+      member_at,
+      @levels[member_at],
       was_watched,
       was_untested,
       watched,
@@ -375,14 +375,14 @@ fn Search.count_winner(edit self, at: ProofOnly<Int>, winner: Partial) -> u32 {
     invariant is_within(untested, winner.watched)
     invariant are_all_needed(@plan.weights(), winner.watched & ~untested, surplus)
 
-    member = untested.trailing_zeros()
+    member_at = untested.trailing_zeros()
     proof {
       the_lowest_is_tested_next(winner.watched, untested)
-      word_without_a_member_is_true(@plan, at, winner, member, @levels[member], 0)
-      one_more_is_needed(@plan.weights(), winner.watched & ~untested, member, surplus)
+      word_without_a_member_is_true(@plan, at, winner, member_at, @levels[member_at], 0)
+      one_more_is_needed(@plan.weights(), winner.watched & ~untested, member_at, surplus)
     }
 
-    if is_winning(winner.word - @levels[member].weight, @guards) {
+    if is_winning(winner.word - @levels[member_at].weight, @guards) {
       proof a_winner_is_its_only_completion(@plan, at, winner, 0, @shortlist)
       return 0
     }
@@ -411,17 +411,24 @@ simd fn Search.count_in_tail(edit self, partial: Partial, may_list: Bool) -> u32
     invariant are_tail_solutions(subsets, @plan, @tail.weights, short, partial.watched & ~untested)
 
     spec before = subsets
-    member = untested.trailing_zeros()
+    member_at = untested.trailing_zeros()
     proof the_lowest_is_tested_next(partial.watched, untested)
-    proof word_without_a_member_is_true(@plan, @tail_level, partial, member, @levels[member], 0)
-    sparing = @tail.completing(partial.word - @levels[member].weight)
+    proof word_without_a_member_is_true(
+      @plan,
+      @tail_level,
+      partial,
+      member_at,
+      @levels[member_at],
+      0,
+    )
+    sparing = @tail.completing(partial.word - @levels[member_at].weight)
     subsets = tail.without(subsets, sparing)
     proof the_tail_needs_one_more(
       @plan,
       @tail.weights,
       short,
       partial.watched & ~untested,
-      member,
+      member_at,
       before,
       sparing,
       subsets,

@@ -20,8 +20,8 @@ import ./word { Word, lane_count, lane_wins, small_numbers_are_kept, wrapped }
 // it's better to walk with the full word.
 const max_rows = 1024
 
-// The bits that a tally's field takes, with its guard.
-fn field_bits(game: Game, inner_total: Tallies, tally: Tally) -> Int {
+// The number of bits that a tally's field takes.
+fn width_with_guard(game: Game, inner_total: Tallies, tally: Tally) -> Int {
   if game.thresholds.at(tally) == 0 { 0 } else { u64(inner_total.at(tally)).bit_width() + 1 }
 }
 
@@ -34,7 +34,7 @@ pub fn bits_needed(game: Game, lane_blocs: [Tallies], inner: [Tallies]) -> Int? 
   if reach.seats + reach.regions + reach.committees > max_rows { return none }
 
   var bits = 0
-  for tally in 0..3 { bits += field_bits(game, inner_total, tally) }
+  for tally in 0..3 { bits += width_with_guard(game, inner_total, tally) }
   bits
 }
 
@@ -71,7 +71,7 @@ pub fn Narrow.new<W: Word + Plain>(
 
     proof next_field_is_clear(widths, guard_bits(widths), tally)
     proof inner_blocs_fit(game.thresholds, inner)
-    bits = field_bits(game, inner_total, tally)
+    bits = width_with_guard(game, inner_total, tally)
     prove bits == widths.at(tally)
     if bits == 0 {
       starts[tally].push([W.low_bits(0); lane_count])

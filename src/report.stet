@@ -177,9 +177,9 @@ fn comparison_row(rules: [Rule], powers: [Power], to: Size, pairing: Pairing) ->
 
   [
     name,
-    if pairing.before.is_empty() { "absent" } else { share_text(powers[0], before) },
-    if pairing.after is none { "absent" } else { share_text(powers[to], after) },
-    percent.shift(share(powers[0], before), share(powers[to], after)),
+    if pairing.before.is_empty() { "absent" } else { power_text(powers[0], before) },
+    if pairing.after is none { "absent" } else { power_text(powers[to], after) },
+    percent.shift(power_index(powers[0], before), power_index(powers[to], after)),
   ]
 }
 
@@ -228,18 +228,18 @@ fn power_row(rule: Rule, power: Power, bloc: Size) -> List<Text> {
     weight.committees.with_commas(),
     power.decisive[bloc].with_commas(),
     Fraction(power.decisive[bloc], coalitions_with_a_bloc).percent(),
-    share_text(power, power.decisive[bloc]),
+    power_text(power, power.decisive[bloc]),
   ]
 }
 
-fn share_text(power: Power, count: Int) -> Text {
+fn power_text(power: Power, count: Int) -> Text {
   claim (result == "powerless") == (count == 0)
 
-  if count == 0 { "powerless" } else { share(power, count).percent() }
+  if count == 0 { "powerless" } else { power_index(power, count).percent() }
 }
 
 // A count's share of all the blocs' decisive coalitions, which is its Banzhaf index. If no bloc is
 // ever decisive, each has a share of 0.
-fn share(power: Power, count: Int) -> Fraction {
+fn power_index(power: Power, count: Int) -> Fraction {
   if count == 0 { Fraction(0, 1) } else { Fraction(count, power.decisive.sum()) }
 }

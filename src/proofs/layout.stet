@@ -141,13 +141,13 @@ proof fn a_mask_fills_just_its_field(
 proof fn fields_are_apart(layout: Layout, chosen: TallySet, tally: Tally) {
   spec at = layout.field(tally).0
   spec width = layout.field(tally).1
-  claim field_in(layout.field_bits(chosen), at, width)
+  claim field_in(layout.field_mask(chosen), at, width)
     == if is_member(chosen, tally) { (2 << width) - 1 } else { 0 }
 
   seats = mask_if(is_member(chosen, 0), 0, layout.seat_bits)
   regions = mask_if(is_member(chosen, 1), layout.regions_at(), layout.region_bits)
   committees = mask_if(is_member(chosen, 2), layout.committees_at(), layout.committee_bits)
-  prove layout.field_bits(chosen) == seats | regions | committees
+  prove layout.field_mask(chosen) == seats | regions | committees
   a_mask_fills_just_its_field(is_member(chosen, 0), 0, layout.seat_bits, at, width)
   a_mask_fills_just_its_field(
     is_member(chosen, 1),

@@ -51,7 +51,7 @@ spec fn are_offered(plan: Plan, at: Int, members: Coalition, list: Shortlist) ->
   }
 }
 
-// The count for a problem, from nothing but its two words.
+// The count for a key, from nothing but its two words.
 spec fn answer_to(plan: Plan, word: u64, watched: Levels) -> Int {
   opaque
 
@@ -75,31 +75,31 @@ proof fn word_without_a_member_is_true(
   plan: Plan,
   at: Int,
   partial: Partial,
-  member: Int,
+  member_at: Int,
   level: Level,
   added: Coalition,
 ) {
   require partial.is_sound(plan, at),
-    is_member(partial.watched, member),
-    level.is_for(plan.game, plan.order, member)
+    is_member(partial.watched, member_at),
+    level.is_for(plan.game, plan.order, member_at)
   require is_within(added, plan.undecided(at))
 
-  spec short = plan.short(partial.members).plus(exact(plan.weights()[member]))
+  spec short = plan.short(partial.members).plus(exact(plan.weights()[member_at]))
   claim plan.shows(partial.word - level.weight, short)
   claim plan.shows(
     partial.word - level.weight + plan.game.layout.packed(plan.sum(added)),
     short.minus(plan.sum(added)),
   )
 
-  unfold level.is_for(plan.game, plan.order, member)
-  leaving_subtracts(plan.game.counted, partial.members, plan.order[member])
+  unfold level.is_for(plan.game, plan.order, member_at)
+  leaving_subtracts(plan.game.counted, partial.members, plan.order[member_at])
   additions_add_up(plan, partial.members, plan.undecided(at), added)
-  a_changed_word_shows_the_change(plan, partial.members, Held {}, exact(plan.weights()[member]))
+  a_changed_word_shows_the_change(plan, partial.members, Held {}, exact(plan.weights()[member_at]))
   a_changed_word_shows_the_change(
     plan,
     partial.members,
     plan.sum(added),
-    exact(plan.weights()[member]),
+    exact(plan.weights()[member_at]),
   )
 }
 
@@ -291,10 +291,10 @@ proof fn the_strongest_need_no_watching(plan: Plan, at: Int, partial: Partial, l
   short = plan.short(partial.members)
   unfold level.is_for(plan.game, plan.order, at)
   some_are_removed(partial.watched, strong)
-  prove every member in 0..plan.order.size {
-    if is_member(strong, member) { plan.is_implied(at, short, kept, member) }
+  prove every member_at in 0..plan.order.size {
+    if is_member(strong, member_at) { plan.is_implied(at, short, kept, member_at) }
   } by {
-    outweighing_the_undecided_implies(plan, at, short, kept, partial.settled, strong, member)
+    outweighing_the_undecided_implies(plan, at, short, kept, partial.settled, strong, member_at)
   }
 
   implied_levels_need_no_watching(plan, at, partial.members, short, partial.watched, kept)
@@ -305,38 +305,38 @@ proof fn one_member_is_tested(
   plan: Plan,
   at: Int,
   partial: Partial,
-  member: Int,
+  member_at: Int,
   level: Level,
   kept: Levels,
   untested: Levels,
   now_kept: Levels,
 ) {
   require partial.is_sound(plan, at), partial.can_watch_just(plan, at, kept | untested)
-  require 0 <= member < plan.order.size,
-    is_member(untested, member),
-    level.is_for(plan.game, plan.order, member)
+  require 0 <= member_at < plan.order.size,
+    is_member(untested, member_at),
+    level.is_for(plan.game, plan.order, member_at)
 
   spec short = plan.short(partial.members)
   spec strong = level.at_least_as_strong[partial.settled]
   spec may_be_spare =
-    plan.sum(plan.undecided(at)).reaches(short.plus(exact(plan.weights()[member])))
+    plan.sum(plan.undecided(at)).reaches(short.plus(exact(plan.weights()[member_at])))
   spec left = now_kept | (untested & ~strong)
 
-  require now_kept == if may_be_spare { kept | only(member) } else { kept }
+  require now_kept == if may_be_spare { kept | only(member_at) } else { kept }
 
   claim partial.can_watch_just(plan, at, left)
 
-  prove all_outweigh(plan.weights(), strong, plan.weights()[member], partial.settled) by {
-    unfold level.is_for(plan.game, plan.order, member)
+  prove all_outweigh(plan.weights(), strong, plan.weights()[member_at], partial.settled) by {
+    unfold level.is_for(plan.game, plan.order, member_at)
   }
 
-  one_is_added(kept, member)
+  one_is_added(kept, member_at)
   some_are_removed(untested, strong)
   union_has_both(kept, untested)
   union_has_both(now_kept, untested & ~strong)
-  prove is_member(partial.watched, member) and is_among(left, partial.watched)
+  prove is_member(partial.watched, member_at) and is_among(left, partial.watched)
   if may_be_spare {
-    needing_a_bloc_implies_a_stronger(plan, at, short, left, partial.settled, member, strong)
+    needing_a_bloc_implies_a_stronger(plan, at, short, left, partial.settled, member_at, strong)
   } else {
     prove every added: Coalition {
       if is_within(added, plan.undecided(at)) {
@@ -346,22 +346,22 @@ proof fn one_member_is_tested(
       additions_add_up(plan, 0, plan.undecided(at), added)
     }
 
-    unfold plan.is_implied(at, short, left, member)
-    stronger_levels_are_implied_too(plan, at, short, left, partial.settled, member, strong)
+    unfold plan.is_implied(at, short, left, member_at)
+    stronger_levels_are_implied_too(plan, at, short, left, partial.settled, member_at, strong)
   }
 
   implied_levels_need_no_watching(plan, at, partial.members, short, kept | untested, left)
 }
 
-proof fn a_problem_has_its_partials_count(plan: Plan, at: Int, partial: Partial, problem: Problem) {
-  require partial.is_sound(plan, at), problem.watched == partial.watched | only(at)
-  require problem.word == partial.word | plan.game.layout.field_bits(partial.settled)
-  claim problem.watched != 0
-  claim answer_to(plan, problem.word, problem.watched)
+proof fn a_key_has_its_partials_count(plan: Plan, at: Int, partial: Partial, key: MemoKey) {
+  require partial.is_sound(plan, at), key.watched == partial.watched | only(at)
+  require key.word == partial.word | plan.game.layout.field_mask(partial.settled)
+  claim key.watched != 0
+  claim answer_to(plan, key.word, key.watched)
     == completions(plan.game, plan.undecided(at), partial.members)
 
   short = plan.short(partial.members)
-  filled = plan.game.layout.shortfalls(problem.word)
+  filled = plan.game.layout.shortfalls(key.word)
   the_level_is_the_top_bit(partial.watched, at)
   word_is_true(plan, partial.members)
   prove every weight in plan.game.counted { held_by_all(plan.game.counted).reaches(exact(weight)) }
@@ -385,7 +385,7 @@ proof fn a_problem_has_its_partials_count(plan: Plan, at: Int, partial: Partial,
     partial.watched,
     1 << plan.order.size,
   )
-  unfold answer_to(plan, problem.word, problem.watched)
+  unfold answer_to(plan, key.word, key.watched)
   unfold completions(plan.game, plan.undecided(at), partial.members)
 }
 
@@ -508,36 +508,36 @@ proof fn the_tail_needs_one_more(
   weights: [Tallies],
   short: Held,
   tested: Levels,
-  member: Int,
+  member_at: Int,
   was: Subsets,
   sparing: Subsets,
   now: Subsets,
 ) {
-  require 0 <= member < plan.order.size, are_tail_solutions(was, plan, weights, short, tested)
-  require are_completing(sparing, weights, short.plus(exact(plan.weights()[member])))
+  require 0 <= member_at < plan.order.size, are_tail_solutions(was, plan, weights, short, tested)
+  require are_completing(sparing, weights, short.plus(exact(plan.weights()[member_at])))
   require every k in 0..subset_count {
     has_subset(now, k) == (has_subset(was, k) and not has_subset(sparing, k))
   }
 
-  claim are_tail_solutions(now, plan, weights, short, tested | only(member))
+  claim are_tail_solutions(now, plan, weights, short, tested | only(member_at))
 
   prove every k in 0..subset_count {
     surplus = held(weights, k).minus(short)
-    are_all_needed(plan.weights(), tested | only(member), surplus)
+    are_all_needed(plan.weights(), tested | only(member_at), surplus)
       == (are_all_needed(plan.weights(), tested, surplus)
-        and not surplus.reaches(exact(plan.weights()[member])))
+        and not surplus.reaches(exact(plan.weights()[member_at])))
   } by {
-    one_more_is_needed(plan.weights(), tested, member, held(weights, k).minus(short))
+    one_more_is_needed(plan.weights(), tested, member_at, held(weights, k).minus(short))
   }
 }
 
 proof fn the_lowest_is_tested_next(watched: Levels, untested: Levels) {
   require untested != 0, is_within(untested, watched)
 
-  spec member = untested.trailing_zeros()
+  spec member_at = untested.trailing_zeros()
   spec left = untested & (untested - 1)
-  claim is_member(watched, member) and is_within(left, watched) by bits
-  claim watched & ~left == (watched & ~untested) | only(member) by bits
+  claim is_member(watched, member_at) and is_within(left, watched) by bits
+  claim watched & ~left == (watched & ~untested) | only(member_at) by bits
 }
 
 proof fn the_tail_has_every_completion(
