@@ -14,7 +14,7 @@ import ./layout { Layout, word_shows_its_tallies }
 import ./proofs/members { nobody_holds_more_than_all, one_tally_adds_up }
 import ./tallies { Tallies, Tally }
 import ./voting { Held, exact, held }
-import ./word { Word, lane_count, lane_wins, small_numbers_are_kept, wrapped }
+import ./word { Word, lane_blocs, lane_count, lane_wins, small_numbers_are_kept, wrapped }
 
 // Each amount that a tally can be short by has a row of starting values. With more rows than this,
 // it's better to walk with the full word.
@@ -26,11 +26,11 @@ fn width_with_guard(game: Game, inner_total: Tallies, tally: Tally) -> Int {
 }
 
 // Returns how many bits a lap's word needs, or none if the blocs are too large for a narrow one.
-pub fn bits_needed(game: Game, lane_blocs: [Tallies], inner: [Tallies]) -> Int? {
+pub fn bits_needed(game: Game, lanes: [Tallies], inner: [Tallies]) -> Int? {
   claim if result is some(needed) { needed == offset(widths_for(game.thresholds, inner), 3) }
 
   inner_total = try tallies.total(inner)
-  reach = try inner_total.plus(try tallies.total(lane_blocs))
+  reach = try inner_total.plus(try tallies.total(lanes))
   if reach.seats + reach.regions + reach.committees > max_rows { return none }
 
   var bits = 0
@@ -49,15 +49,11 @@ pub type Narrow<W> {
   claim every rows in @starts { rows.size > 0 }
 
 // W has to have the bits that `bits_needed` gave.
-pub fn Narrow.new<W: Word + Plain>(
-  game: Game,
-  lane_blocs: [Tallies],
-  inner: [Tallies],
-) -> Narrow<W> {
+pub fn Narrow.new<W: Word + Plain>(game: Game, lanes: [Tallies], inner: [Tallies]) -> Narrow<W> {
   spec widths = widths_for(game.thresholds, inner)
-  proved require lane_blocs.size == 6 and has_only_asked_tallies(inner, game.thresholds)
+  proved require lanes.size == lane_blocs and has_only_asked_tallies(inner, game.thresholds)
   proved require has_room_for<W>(widths)
-  claim result.is_for(game, lane_blocs, inner)
+  claim result.is_for(game, lanes, inner)
 
   inner_total = tallies.total(inner) else panic("the totals fit in the full word")
   var guards: u64 = 0, inner_weights = List.filled(inner.size, u64(0)), at = 0
@@ -66,7 +62,7 @@ pub fn Narrow.new<W: Word + Plain>(
     invariant at == offset(widths, tally) and guards == joined(widths, guard_bits(widths), tally)
     invariant inner_weights.size == inner.size
       and every bit, weight in inner { inner_weights[bit] == joined(widths, exact(weight), tally) }
-    invariant every done in 0..tally { are_rows_for(starts[done], widths, lane_blocs, inner, done) }
+    invariant every done in 0..tally { are_rows_for(starts[done], widths, lanes, inner, done) }
     invariant every left in tally..3 { starts[left].is_empty() }
 
     proof next_field_is_clear(widths, guard_bits(widths), tally)
@@ -79,14 +75,14 @@ pub fn Narrow.new<W: Word + Plain>(
     }
 
     guard = u32(1) << (bits - 1)
-    amounts = lane_blocs.map(weight => weight.at(tally))
+    amounts = lanes.map(weight => weight.at(tally))
     lane_sums = subset_sums(amounts)
-    prove every lane in 0..lane_count { lane_sums[lane] == held(lane_blocs, lane).at(tally) } by {
-      one_tally_adds_up(lane_blocs, tally, amounts, lane)
+    prove every lane in 0..lane_count { lane_sums[lane] == held(lanes, lane).at(tally) } by {
+      one_tally_adds_up(lanes, tally, amounts, lane)
     }
 
     starts[tally] = starting_rows<W>(lane_sums, inner_total.at(tally), guard, at)
-    prove are_rows_for(starts[tally], widths, lane_blocs, inner, tally)
+    prove are_rows_for(starts[tally], widths, lanes, inner, tally)
     guards |= u64(guard) << at
     for bit, weight in inner {
       invariant every other, its in inner {
@@ -180,30 +176,30 @@ pub inline fn Narrow.start<W: Word + Plain>(self, outer_word: u64) -> [W; lane_c
 pub proof fn narrow_word_decides<W: Word + Plain>(
   words: Narrow<W>,
   game: Game,
-  lane_blocs: [Tallies],
+  lanes: [Tallies],
   inner: [Tallies],
   outer: Held,
   outer_word: u64,
   lane: Int,
   members: Int,
 ) {
-  require words.is_for(game, lane_blocs, inner), 0 <= lane < lane_count
+  require words.is_for(game, lanes, inner), 0 <= lane < lane_count
   require game.layout.has_room(outer), outer_word == game.layout.word(game.thresholds, outer)
   claim lane_wins<W>(
     words.start_of(outer_word, lane, 3),
     words.guards,
     words.inner_weights,
     members,
-  ) == outer.plus(held(lane_blocs, lane)).plus(held(inner, members)).reaches(exact(game.thresholds))
+  ) == outer.plus(held(lanes, lane)).plus(held(inner, members)).reaches(exact(game.thresholds))
 
-  unfold words.is_for(game, lane_blocs, inner)
+  unfold words.is_for(game, lanes, inner)
   widths = widths_for(game.thresholds, inner)
-  short = exact(game.thresholds).minus(outer).minus(held(lane_blocs, lane))
+  short = exact(game.thresholds).minus(outer).minus(held(lanes, lane))
   start = starting_fields(widths, short, inner)
   left = start.minus(held(inner, members))
   word_shows_its_tallies(game.layout, game.thresholds, outer)
   inner_blocs_fit(game.thresholds, inner)
-  start_joins_its_fields(words, widths, lane_blocs, inner, outer_word, lane, short, 3)
+  start_joins_its_fields(words, widths, lanes, inner, outer_word, lane, short, 3)
   inner_weights_add_up(widths, inner, words.inner_weights, members)
   nobody_holds_more_than_all(inner, members)
   joined_sums_add_up(widths, left, held(inner, members))

@@ -18,10 +18,10 @@ import ./proofs/places {
 import ./tallies { Tallies }
 import ./voting { exact, held, wins }
 import ./word {
-  Word, is_marked, lane_count, lane_wins, only_low_guards_matter, wrapped, wrapped_sums_add_up,
+  Word, is_marked, lane_blocs, lane_count, lane_wins, only_low_guards_matter, wrapped,
+  wrapped_sums_add_up,
 }
 
-pub const lane_blocs = 6
 pub const inner_blocs = 5
 pub const lap_steps = 1 << inner_blocs
 

@@ -6,8 +6,8 @@ import ./proofs/counting { includes }
 import ./proofs/members { members_split }
 import ./proofs/ones { count_ones_counts, ones }
 import ./voting { is_member }
-import ./walk { Sheet, inner_blocs, lane_blocs, lap_blocs, lap_steps, sheet_blocs, sheet_laps }
-import ./word { is_marked }
+import ./walk { Sheet, inner_blocs, lap_blocs, lap_steps, sheet_blocs, sheet_laps }
+import ./word { is_marked, lane_blocs }
 
 pub const max_sheets = 128
 

@@ -2,7 +2,9 @@
 import masks
 import ./proofs/members { members_sum }
 
-pub const lane_count = 64
+// There's a lane for each combination of the lane blocs (walk.stet).
+pub const lane_blocs = 6
+pub const lane_count = 1 << lane_blocs
 
 pub trait Word {
   low_bits(number: u64) -> Self

@@ -84,7 +84,7 @@ spec fn starting_fields(widths: Held, short: Held, inner: [Tallies]) -> Held {
 spec fn are_rows_for<W: Word + Plain>(
   rows: [[W; lane_count]],
   widths: Held,
-  lane_blocs: [Tallies],
+  lanes: [Tallies],
   inner: [Tallies],
   tally: Int,
 ) -> Bool {
@@ -92,10 +92,10 @@ spec fn are_rows_for<W: Word + Plain>(
   guard = guard_bit(widths.at(tally))
   are_narrow(widths)
     and rows.size
-      == (if guard == 0 { 1 } else { held(lane_blocs, lane_count - 1).at(tally) + inner_total + 2 })
+      == (if guard == 0 { 1 } else { held(lanes, lane_count - 1).at(tally) + inner_total + 2 })
     and every short, row in rows {
       every lane in 0..lane_count {
-        field = starting_field(guard, short - held(lane_blocs, lane).at(tally), inner_total)
+        field = starting_field(guard, short - held(lanes, lane).at(tally), inner_total)
         identical(row[lane], wrapped<W>(field << offset(widths, tally)))
       }
     }
@@ -104,22 +104,20 @@ spec fn are_rows_for<W: Word + Plain>(
 pub spec fn Narrow.is_for<W: Word + Plain>(
   self,
   game: Game,
-  lane_blocs: [Tallies],
+  lanes: [Tallies],
   inner: [Tallies],
 ) -> Bool {
   opaque
 
   widths = widths_for(game.thresholds, inner)
-  lane_blocs.size == 6
+  lanes.size == lane_blocs
     and has_only_asked_tallies(inner, game.thresholds)
     and has_room_for<W>(widths)
     and @layout == game.layout
     and @guards == joined(widths, guard_bits(widths), 3)
     and @inner_weights.size == inner.size
     and (every bit, weight in inner { @inner_weights[bit] == joined(widths, exact(weight), 3) })
-    and every tally in 0..3 {
-      are_rows_for(@starts[tally], widths, lane_blocs, inner, tally)
-    }
+    and every tally in 0..3 { are_rows_for(@starts[tally], widths, lanes, inner, tally) }
 }
 
 // The first few fields of a lane's starting word.
@@ -197,21 +195,21 @@ proof fn inner_weights_add_up(widths: Held, inner: [Tallies], packed: [u64], mem
 proof fn start_joins_its_fields<W: Word + Plain>(
   words: Narrow<W>,
   widths: Held,
-  lane_blocs: [Tallies],
+  lanes: [Tallies],
   inner: [Tallies],
   outer_word: u64,
   lane: Int,
   short: Held,
   count: Int,
 ) {
-  require 0 <= lane < lane_count, 0 <= count <= 3, lane_blocs.size == 6
+  require 0 <= lane < lane_count, 0 <= count <= 3, lanes.size == lane_blocs
   require has_room_for<W>(widths), are_below_guards(widths, held_by_all(inner))
   require every tally in 0..3 {
-    are_rows_for(words.starts[tally], widths, lane_blocs, inner, tally)
+    are_rows_for(words.starts[tally], widths, lanes, inner, tally)
   }
 
   require every tally in 0..3 {
-    words.layout.shortfall(outer_word, tally) == short.at(tally) + held(lane_blocs, lane).at(tally)
+    words.layout.shortfall(outer_word, tally) == short.at(tally) + held(lanes, lane).at(tally)
   }
 
   decreases count
@@ -221,9 +219,9 @@ proof fn start_joins_its_fields<W: Word + Plain>(
 
   if count > 0 {
     tally = count - 1
-    start_joins_its_fields(words, widths, lane_blocs, inner, outer_word, lane, short, tally)
-    everyone_holds_all(lane_blocs, lane_count - 1)
-    nobody_holds_more_than_all(lane_blocs, lane)
+    start_joins_its_fields(words, widths, lanes, inner, outer_word, lane, short, tally)
+    everyone_holds_all(lanes, lane_count - 1)
+    nobody_holds_more_than_all(lanes, lane)
     next_field_is_clear(widths, start, tally)
     small_numbers_are_kept<W>(start.at(tally) << offset(widths, tally))
 
@@ -231,7 +229,7 @@ proof fn start_joins_its_fields<W: Word + Plain>(
     row = min(max(words.layout.shortfall(outer_word, tally), 0), words.starts[tally].size - 1)
     prove start.at(tally) == starting_field(
       guard_bit(widths.at(tally)),
-      row - held(lane_blocs, lane).at(tally),
+      row - held(lanes, lane).at(tally),
       held_by_all(inner).at(tally),
     )
     prove words.field_of(outer_word, lane, tally) == start.at(tally) << offset(widths, tally)
