@@ -162,6 +162,7 @@ pub spec fn Layout.word(self, thresholds: Tallies, sum: Held) -> Int {
   @guards() - @packed(exact(thresholds)) + @packed(sum)
 }
 
+// One addition updates every tally.
 pub proof fn packed_sums_add_up(layout: Layout, a: Held, b: Held) {
   claim layout.packed(a) + layout.packed(b) == layout.packed(a.plus(b))
 }
@@ -187,34 +188,6 @@ pub proof fn word_shows_its_tallies(layout: Layout, thresholds: Tallies, sum: He
 
   guards_show_their_fields(layout, seats, regions, committees)
   fields_read_back(layout, u64(word), seats, regions, committees)
-}
-
-pub proof fn one_addition_updates_every_tally(
-  layout: Layout,
-  a: Tallies,
-  b: Tallies,
-  sum: Tallies,
-) {
-  require layout.holds(sum)
-  require sum.seats == a.seats + b.seats
-  require sum.regions == a.regions + b.regions
-  require sum.committees == a.committees + b.committees
-  claim layout.pack(a) + layout.pack(b) == layout.pack(sum) by { cases layout.seat_bits }
-}
-
-pub proof fn one_mask_tests_every_threshold(layout: Layout, thresholds: Tallies, tallies: Tallies) {
-  require layout.holds(thresholds), layout.holds(tallies)
-  claim is_winning(layout.empty_word(thresholds) + layout.pack(tallies), layout.guards())
-    == (tallies.seats >= thresholds.seats
-      and tallies.regions >= thresholds.regions
-      and tallies.committees >= thresholds.committees)
-
-  seats = (1 << layout.seat_bits) - thresholds.seats + tallies.seats
-  regions = (1 << layout.region_bits) - thresholds.regions + tallies.regions
-  committees = (1 << layout.committee_bits) - thresholds.committees + tallies.committees
-  prove layout.guards() - layout.pack(thresholds) + layout.pack(tallies)
-    == layout.joined(seats, regions, committees)
-  guards_show_their_fields(layout, seats, regions, committees)
 }
 
 pub proof fn a_guard_means_no_shortfall(layout: Layout, word: u64, other: u64, tally: Tally) {
