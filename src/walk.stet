@@ -1,9 +1,11 @@
 // Visits every coalition in Gray code order, on 64 walks that run side by side in vector lanes.
 //
-// The blocs are given places, the smallest first. Five are the inner blocs, which change most
-// often, and a lap is the 32 steps that try every combination of them. Six are the lane blocs,
-// which never change: lane k has those whose bits are set in k. The rest are the outer blocs, and
-// one of them changes between laps. Each new coalition costs one addition and one mask.
+// The five smallest blocs are the inner blocs, which change most often, and a lap is the 32 steps
+// that try every combination of them. The next six are the lane blocs, which never change: lane k
+// has those whose bits are set in k. The rest are the outer blocs, and one of them changes between
+// laps. Each new coalition costs one addition and one mask.
+//
+// Each bloc has a place, which is its bit in the numbers that the walk gives to coalitions.
 part proofs/walk
 
 import ./coalitions { Bloc, changed_bit, gray_code }
@@ -67,7 +69,8 @@ inline fn Full.start(self, outer_word: u64) -> [u64; lane_count] {
 pub fn Course.new(game: Game) -> Course {
   claim is_permutation(result.places, places_in_order(game.weights.size))
 
-  // Rule 1, for the words that the walk uses. Bit i of a coalition is for the bloc in place i.
+  // In the words that the walk uses, the mask passes exactly when a coalition reaches all three
+  // thresholds. Bit i of a coalition is for the bloc in place i.
   claim every coalition in 0..1 << result.places.size {
     result.passes(coalition)
       == wins(placed(game.counted, result.places), game.thresholds, coalition)
@@ -77,6 +80,10 @@ pub fn Course.new(game: Game) -> Course {
   var places: List<Bloc?> = order.map(bloc => some(bloc))
   places.grow_to(sheet_blocs, none)
   proof every_bloc_has_a_place(order, places, game.weights.size)
+
+  // The first places are the lane blocs', since a step's 64 outcomes are stored side by side. But
+  // the smallest blocs should be the inner ones, whose total sets the width of a narrow word. So
+  // they trade places. That's only for speed, and any order gives the same counts.
   for place in 0..inner_blocs {
     invariant is_permutation(places, places_in_order(game.weights.size))
 
