@@ -18,10 +18,10 @@
 10. `--with` changes no table and no comparison.
 11. A list's heading counts exactly the lines that a long enough list would have, and a shorter list
     is the start of that one, with `--with` or without.
-12. A `bloc`, `rule`, `set` or `admit` line is always refused if its name has a `#` after a colon, or
-    three words in a row that each have a digit, whatever values follow. The message says so even if
-    the name has a forbidden character too. Words are separated by all that Unicode counts as white
-    space, which leaves out the zero-width space (U+200B).
+12. A `bloc`, `rule`, `set` or `admit` line is always refused if its name has a `#` after a colon,
+    or three words in a row that each have a digit, whatever values follow. The message says so even
+    if the name has a forbidden character too. Words are separated by all that Unicode counts as
+    white space, which leaves out the zero-width space (U+200B).
 
 ## Other rules
 - A coalition holds the sum of its members' regions and committees, so no two blocs share one.
@@ -29,18 +29,18 @@
   comment, and the message gives its code.
 - If any line is refused, no report is printed, even for the rules that were fine.
 - A name is taken if it differs only in case from that of another bloc, or for a rule, of another
-  rule. One that only looks alike, say by a zero-width space, is free. A `bloc` line's name stays
-  taken under a rule that drops it. If two changes under one rule name the same bloc or give the
-  same name, the later line is blamed.
+  rule, within README.md's limits. One that only looks alike, say by a zero-width space, is free. A
+  `bloc` line's name stays taken under a rule that drops it. If two changes under one rule name the
+  same bloc or give the same name, the later line is blamed.
 - The name after `drop` is the rest of its line, and the one after `--with` is the next argument,
   even if it starts with a dash. Spaces around either are ignored, and quotes are part of it. Only
   `merge` reads quotes, even around a name that doesn't need them, and it needs a space on each side
   of a plus.
 - A share has only digits around its `/` or its decimal point, and no space after its `>`. So `.5%`,
   `5.%` and `1/1,000` are refused. A share may be 0, and so may its total.
-- A threshold may be more than all the blocs have, as `>100%` is, and then nothing wins. If all three
-  are 0, everything wins, and the one minimal winning coalition is listed as `(no blocs at all)`.
-  Either way, every bloc is powerless.
+- A threshold may be more than all the blocs have, as `>100%` is, and then nothing wins. If all
+  three are 0, everything wins, and the one minimal winning coalition is listed as
+  `(no blocs at all)`. Either way, every bloc is powerless.
 - Every tally needs room in the word, even one that no rule asks for. If the numbers don't fit, the
   message names the first `bloc` line that takes the totals past it, or else the first rule that
   doesn't fit after all its changes. A number that's too large by itself is blamed on its own line,
